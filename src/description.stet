@@ -7,8 +7,8 @@ pub type Value = number(Int) | category(Text)
 // in ascending order.
 pub type Extent = range(Int, Int) | one_of(List<Text>)
 
-pub fn Extent.has(self, value: Value) -> Bool {
-  match self {
+pub fn covers(extent: Extent, value: Value) -> Bool {
+  match extent {
     :range(low, high) => value is :number(number) and low <= number <= high
     :one_of(categories) => value is :category(category) and categories.has(category)
   }

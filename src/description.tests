@@ -1,15 +1,15 @@
 test "a range has both of its ends and nothing beyond them" {
   twenties = Extent.range(20, 29)
-  expect twenties.has(:number(each(20, 25, 29)))
-  expect not twenties.has(:number(each(19, 30)))
-  expect not twenties.has(:category("25"))
+  expect covers(twenties, :number(each(20, 25, 29)))
+  expect not covers(twenties, :number(each(19, 30)))
+  expect not covers(twenties, :category("25"))
 }
 
 test "a category has to be spelled exactly" {
   north = Extent.one_of(["Leeds", "York"])
-  expect north.has(:category("York"))
-  expect not north.has(:category(each("york", "Bath", "")))
-  expect not north.has(:number(0))
+  expect covers(north, :category("York"))
+  expect not covers(north, :category(each("york", "Bath", "")))
+  expect not covers(north, :number(0))
 }
 
 test "a description reads as a line of text" {
