@@ -1,0 +1,35 @@
+// What it takes for a group to be shown.
+
+pub type Minimum = Int where it >= 1
+
+// A group needs `size` members, with `variety` different answers between them. `answers` has every
+// record's answer.
+pub data Minimums { size: Minimum, variety: Minimum, answers: List<Text> }
+
+pub data Shortfall { found: Size, needed: Minimum }
+pub type Refusal = too_few_records(Shortfall) | too_few_answers(Shortfall)
+
+pub Refusal is Shown {
+  fn text(self) -> Text {
+    match self {
+      :too_few_records(records) =>
+        "too few records: a group needs {records.needed}, and the whole set has {records.found}"
+      :too_few_answers(answers) => "too few different answers: a group needs {answers.needed}, and the whole set has {answers.found}"
+    }
+  }
+}
+
+// Says why these members can't be shown as a group, or returns none if they can.
+pub fn Minimums.refusal(self, members: [Size]) -> Refusal? {
+  if members.size < @size {
+    return :too_few_records(Shortfall { found: members.size, needed: @size })
+  }
+
+  var seen = Set<Text>()
+  for member in members {
+    seen.add(@answers[member])
+    if seen.size >= @variety { return none }
+  }
+
+  :too_few_answers(Shortfall { found: seen.size, needed: @variety })
+}
