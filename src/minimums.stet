@@ -39,6 +39,7 @@ pub table Obstacle | explanation: Str {
   one_value        | "all of its members have the same value"
   too_small        | "every cut leaves a side too small"
   too_alike        | "every cut with big enough sides leaves one with too few different answers"
+  gave_up          | "the search for a way to divide its categories reached search_limit"
 }
 
 pub Obstacle is Shown {

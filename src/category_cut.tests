@@ -1,0 +1,47 @@
+// Each word is a category, named a, b, c and so on, and each of its letters is a member's answer.
+// Returns the names on the first side.
+fn divide(words: Str, size: Minimum, variety: Minimum = 1, search_limit: Size = 1000) -> Text {
+  var categories = List<Text>(), answers = List<Text>()
+  for at, word in words.words().list() {
+    for answer in word.chars {
+      categories.push("{Char(u8(97 + at))}")
+      answers.push("{answer}")
+    }
+  }
+
+  members = List.filled_by(answers.size, at => Size(at))
+  minimums = Minimums { size, variety, answers }
+  division(categories, members, minimums, search_limit).keys().sorted().join("")
+}
+
+test "categories are dealt into even sides, whatever their names" {
+  expect divide("yy yyyyy yyy", 1) == "b"
+  expect divide("yyyy yyyy yy yy", 1) == "ac"
+}
+
+test "a division that even dealing misses is still found" {
+  expect divide("yyy yyy yy yy yy", 6) == "ab"
+}
+
+test "the smallest category is moved so that each side has variety" {
+  expect divide("yyyy yyyn yy yn", 2) == "ac"
+  expect divide("yyyy yyyn yy yn", 2, variety: 2) == "acd"
+}
+
+test "it says why there's no division" {
+  expect divide("ynyn", 1) fails :one_value
+  expect divide("yyyyyy y y", 3) fails :too_small
+  expect divide("yy yy yy", 3) fails :too_small
+  expect divide("yy yy nn", 2, variety: 2) fails :too_alike
+  expect divide("yyyy yn n y", 4, variety: 2) fails :too_alike
+}
+
+test "a rare answer in one category is seen to be hopeless without a search" {
+  expect divide("{"yy ".repeat(20)}n", 20, variety: 2, search_limit: 0) fails :too_alike
+}
+
+test "a search that reaches its limit doesn't say that there's no division" {
+  words = "yyyyyyy yyyyyyy yyyyy yyyyy yyyy"
+  expect divide(words, 14) == "ab"
+  expect divide(words, 14, search_limit: 0) fails :gave_up
+}
