@@ -1,13 +1,20 @@
-// Splits records along several keys into narrow groups that all meet a minimum size.
+// Splits records along several keys into narrow groups that all meet a minimum size, and describes
+// each by ranges and categories. This is the Mondrian algorithm for k-anonymity.
 
 pub module
 
 import ./src/column { Column }
 import ./src/description as descriptions { Value, covers }
+import ./src/minimums as limits { Minimums }
+import ./src/partition { Leaf }
 
 pub type Description = descriptions.Description
 pub type Term = descriptions.Term
 pub type Extent = descriptions.Extent
+pub type Minimum = limits.Minimum
+pub type Refusal = limits.Refusal
+pub type Shortfall = limits.Shortfall
+pub type Obstacle = limits.Obstacle
 
 // One way of telling records apart. Make one with `ordered` or `categorical`.
 pub type Key<Record> { pub readonly name: Text, reader: Reader<Record> }
@@ -23,6 +30,42 @@ pub fn ordered<Record>(take name: Text, take number_of: fn(Record) -> Int) -> Ke
 // categories that their members have.
 pub fn categorical<Record>(take name: Text, take category_of: fn(Record) -> Text) -> Key<Record> {
   Key { name, reader: :category(category_of) }
+}
+
+// Asks for at least this many different answers in every group.
+pub data Variety<Record> { at_least: Minimum, answer: fn(Record) -> Text }
+
+// `members` are positions in the list of records, in ascending order. There's a reason for each
+// key, in the order of the keys. Reasons can hint at the answers, so don't publish them.
+pub data Group { members: List<Size>, description: Description, reasons: List<Reason> }
+
+// Why a group wasn't split any further on one key.
+pub data Reason { key: Text, obstacle: Obstacle }
+
+pub Reason is Shown {
+  fn text(self) -> Text { "{@key}: {@obstacle}" }
+}
+
+// This is enough to try every division of 14 categories.
+pub const default_search_limit = 10_000
+
+// Splits the records into groups of at least `min_size`, by cutting each group near the middle of
+// the widest key that has an acceptable cut. It fails if the records as a whole fall short.
+//
+// `search_limit` is how many extra moves the search for one division of categories may try.
+pub fn split<Record>(
+  records: [Record],
+  keys: [Key<Record>],
+  min_size: Minimum,
+  variety: Variety<Record>? = none,
+  search_limit: Size = default_search_limit,
+) -> List<Group> fails Refusal {
+  minimums = minimums_for(records, min_size, variety)
+  everyone = List.filled_by(records.size, position => Size(position))
+  if minimums.refusal(everyone) is some(refusal) { fail refusal }
+
+  columns = keys.map(key => key.column(records))
+  partition.leaves(columns, everyone, minimums, search_limit).map(leaf => group_of(leaf, keys))
 }
 
 // Whether a record fits a description that was made with these keys. It needn't be one of the
@@ -45,4 +88,24 @@ fn Key.column(self, records: [Record]) -> Column {
     :number(number_of) => :numbers(records.map(record => number_of(record)))
     :category(category_of) => :categories(records.map(record => category_of(record)))
   }
+}
+
+// If variety isn't asked for, everyone gives the same answer, and one is enough.
+fn minimums_for<Record>(records: [Record], size: Minimum, variety: Variety<Record>?) -> Minimums {
+  match variety {
+    some(asked) => Minimums {
+      size,
+      variety: asked.at_least,
+      answers: records.map(record => asked.answer(record)),
+    }
+    none => Minimums { size, variety: 1, answers: List.filled(records.size, "") }
+  }
+}
+
+fn group_of<Record>(leaf: Leaf, keys: [Key<Record>]) -> Group {
+  terms =
+    List.filled_by(keys.size, at => Term { key: keys[at].name, extent: leaf.cell.extents[at] })
+  reasons =
+    List.filled_by(keys.size, at => Reason { key: keys[at].name, obstacle: leaf.obstacles[at] })
+  Group { members: leaf.cell.members, description: Description { terms }, reasons }
 }

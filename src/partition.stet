@@ -1,0 +1,109 @@
+// Splits the records again and again, until no group has an acceptable cut.
+import ./category_cut
+import ./column { Column }
+import ./description { Extent }
+import ./minimums { Minimums, Obstacle }
+import ./ordered_cut
+
+// Some of the records, with their extent on each key.
+pub data Cell { members: List<Size>, extents: List<Extent> }
+
+// A cell that can't be split, with the obstacle on each key.
+pub data Leaf { cell: Cell, obstacles: List<Obstacle> }
+
+type Outcome = halved(Cell, Cell) | stuck(List<Obstacle>)
+
+// Returns the leaves in order, with the first side of each cut before the second. The members have
+// to be acceptable as one group.
+pub fn leaves(
+  columns: [Column],
+  take members: List<Size>,
+  minimums: Minimums,
+  search_limit: Size,
+) -> List<Leaf> {
+  whole = Cell.of(columns, members)
+
+  // Lopsided cuts can nest deeply, so the cells wait in a list and not on the stack.
+  var waiting: List<Cell> = [whole], done = List<Leaf>()
+  while waiting.pop() is some(cell) {
+    match take try_keys(columns, cell, widest_first(cell, whole), minimums, search_limit) {
+      :halved(first, second) => {
+        waiting.push(second)
+        waiting.push(first)
+      }
+      :stuck(obstacles) => done.push(Leaf { cell, obstacles })
+    }
+  }
+
+  done
+}
+
+fn Cell.of(columns: [Column], take members: List<Size>) -> Cell {
+  Cell { extents: columns.map(column => column.extent(members)), members }
+}
+
+// Keys have different units, so a key's width is the share of the whole's that the cell spans.
+// Keys that are as wide stay in the caller's order.
+fn widest_first(cell: Cell, whole: Cell) -> List<Size> {
+  keys = List.filled_by(cell.extents.size, key => Size(key))
+  keys.sorted_by(key => {
+    whole_span = span(whole.extents[key])
+    if whole_span == 0.0 { 0.0 } else { -span(cell.extents[key]) / whole_span }
+  })
+}
+
+fn span(extent: Extent) -> F64 {
+  match extent {
+    :range(low, high) => F64(i128(high) - i128(low))
+    :one_of(categories) => F64(categories.size - 1)
+  }
+}
+
+// Halves the cell on the first of these keys that has an acceptable cut.
+fn try_keys(
+  columns: [Column],
+  cell: Cell,
+  keys: [Size],
+  minimums: Minimums,
+  search_limit: Size,
+) -> Outcome {
+  var obstacles = List.filled(columns.size, Obstacle.one_value)
+  for key in keys {
+    (first, second) = sides(columns[key], cell.members, minimums, search_limit) catch obstacle {
+      obstacles[key] = obstacle
+      continue
+    }
+
+    // A mistake in choosing the cut must never show a group that's too small.
+    if minimums.refusal(first) is not none or minimums.refusal(second) is not none {
+      panic("a cut was chosen whose sides aren't acceptable")
+    }
+
+    return :halved(Cell.of(columns, first), Cell.of(columns, second))
+  }
+
+  :stuck(obstacles)
+}
+
+// Members go to a side by their value alone, so those with equal values stay together.
+fn sides(
+  column: Column,
+  members: [Size],
+  minimums: Minimums,
+  search_limit: Size,
+) -> (List<Size>, List<Size>) fails Obstacle {
+  match column {
+    :numbers(numbers) => {
+      threshold = ordered_cut.threshold(numbers, members, minimums)
+      separate(members, member => numbers[member] <= threshold)
+    }
+    :categories(categories) => {
+      first = category_cut.division(categories, members, minimums, search_limit)
+      separate(members, member => first.has(categories[member]))
+    }
+  }
+}
+
+inline fn separate(members: [Size], goes_first: fn(Size) -> Bool) -> (List<Size>, List<Size>) {
+  (members.filter(member => goes_first(member)), members.filter(member => not goes_first(member)))
+}
