@@ -1,0 +1,184 @@
+// Checks the rules in NOTES.md on generated surveys, from outside the package. The plain versions
+// here try every cut, and share no code with it.
+import mondrian { Extent, Group, Key, Obstacle, Shortfall, Variety }
+import random
+
+data Person { age: Int, tenure: Int, office: Int, answer: Int }
+
+fn age(person: Person) -> Int { person.age }
+fn tenure(person: Person) -> Int { person.tenure }
+fn office(person: Person) -> Text { "office {person.office}" }
+fn answer(person: Person) -> Text { "answer {person.answer}" }
+
+fn ordered_keys() -> List<Key<Person>> {
+  [mondrian.ordered("age", age), mondrian.ordered("tenure", tenure)]
+}
+
+fn all_keys() -> List<Key<Person>> { ordered_keys() + [mondrian.categorical("office", office)] }
+
+type Headcount = Int where 0 <= it <= 60
+type Spread = Int where 1 <= it <= 6
+type Small = Int where 1 <= it <= 4
+
+// Each key has few values, so that there are many ties.
+data Survey {
+  seed: u64,
+  headcount: Headcount,
+  ages: Spread,
+  tenures: Spread,
+  offices: Spread,
+  answers: Spread,
+  min_size: Spread,
+  min_variety: Small,
+}
+
+fn Survey.staff(self) -> List<Person> {
+  var rng = random.new(@seed)
+  List.filled_by(@headcount, _ => Person {
+    age: rng.below(@ages).pow(2) - 4,
+    tenure: rng.below(@tenures),
+    office: min(rng.below(@offices), rng.below(@offices)),
+    answer: min(rng.below(@answers), rng.below(@answers)),
+  })
+}
+
+fn Survey.split(self, staff: [Person], keys: [Key<Person>]) -> List<Group> {
+  mondrian.split(staff, keys, @min_size, Variety { at_least: @min_variety, answer })
+}
+
+fn variety_of(people: [Person]) -> Int { Set.of(people.map(person => person.answer)).size }
+
+fn Survey.accepts(self, people: [Person]) -> Bool {
+  people.size >= @min_size and variety_of(people) >= @min_variety
+}
+
+fn people_in(group: Group, staff: [Person]) -> List<Person> { group.members.map(at => staff[at]) }
+
+data Cut { first: List<Person>, second: List<Person> }
+
+fn cut_by(people: [Person], test: fn(Person) -> Bool) -> Cut {
+  Cut { first: people.filter(p => test(p)), second: people.filter(p => not test(p)) }
+}
+
+fn number(person: Person, key: Int) -> Int {
+  if key == 0 { person.age } else { person.tenure }
+}
+
+fn every_cut(people: [Person], key: Int) -> List<Cut> {
+  cuts = if key < 2 {
+    values = Set.of(people.map(p => number(p, key))).keys().sorted()
+    values.map(value => cut_by(people, p => number(p, key) <= value))
+  } else {
+    List.filled_by(64, offices => cut_by(people, p => (offices >> p.office) & 1 == 1))
+  }
+
+  cuts.filter(cut => not cut.first.is_empty() and not cut.second.is_empty())
+}
+
+fn Survey.obstacle(self, people: [Person], key: Int) -> Obstacle? {
+  cuts = every_cut(people, key)
+  if cuts.is_empty() { return :one_value }
+  if cuts.all(cut => min(cut.first.size, cut.second.size) < @min_size) { return :too_small }
+  if cuts.any(cut => @accepts(cut.first) and @accepts(cut.second)) { none } else { :too_alike }
+}
+
+fn narrowest_extents(people: [Person]) -> List<Extent> {
+  ages = people.map(age).sorted()
+  tenures = people.map(tenure).sorted()
+  [
+    :range(ages[0], ages[people.size - 1]),
+    :range(tenures[0], tenures[people.size - 1]),
+    :one_of(Set.of(people.map(office)).keys().sorted()),
+  ]
+}
+
+fn check_rules(survey: Survey) {
+  staff = survey.staff()
+  keys = all_keys()
+  if staff.size < survey.min_size {
+    shortfall = Shortfall { found: staff.size, needed: survey.min_size }
+    expect survey.split(staff, keys) fails :too_few_records(shortfall)
+    return
+  }
+
+  if variety_of(staff) < survey.min_variety {
+    shortfall = Shortfall { found: variety_of(staff), needed: survey.min_variety }
+    expect survey.split(staff, keys) fails :too_few_answers(shortfall)
+    return
+  }
+
+  groups = survey.split(staff, keys)
+  expect groups.flat_map(group => group.members).sorted()
+    == List.filled_by(staff.size, at => Size(at))
+
+  for group in groups {
+    people = people_in(group, staff)
+    expect survey.accepts(people) and group.members.is_sorted()
+    expect group.description.terms.map(term => term.extent) == narrowest_extents(people)
+    for key in 0..3 {
+      expect survey.obstacle(people, key) == group.reasons[key].obstacle
+    }
+
+    // Fitting depends on the keys alone, so this also keeps equal records together.
+    for at, person in staff {
+      expect mondrian.fits(person, keys, group.description) == group.members.has(at)
+    }
+  }
+
+  for at in 0..staff.size {
+    newcomer = Person { ..staff[at], age: at % 26 - 4, office: at % 6 }
+    expect groups.count(group => mondrian.fits(newcomer, keys, group.description)) <= 1
+  }
+}
+
+test "every rule holds, and every reason is true" (survey: Survey) { check_rules(survey) }
+
+// Generated surveys lean toward the small, and these are large enough to be cut many times.
+test "every rule holds of full surveys" {
+  var rng = random.new(each(0..300))
+  check_rules(Survey {
+    seed: u64(rng.below(1_000_000)),
+    headcount: 20 + rng.below(41),
+    ages: 1 + rng.below(6),
+    tenures: 1 + rng.below(3),
+    offices: 6,
+    answers: 3 + rng.below(4),
+    min_size: 1 + rng.below(6),
+    min_variety: 1 + rng.below(3),
+  })
+}
+
+test "the order of the records doesn't change the groups" (survey: Survey) {
+  staff = survey.staff()
+  if not survey.accepts(staff) { return }
+
+  var shuffled = copy staff, rng = random.new(survey.seed)
+  rng.shuffle(edit shuffled)
+  expect survey.split(shuffled, all_keys()).map(group => (group.description, group.reasons))
+    == survey.split(staff, all_keys()).map(group => (group.description, group.reasons))
+}
+
+fn span(people: [Person], key: Int) -> Int {
+  numbers = people.map(p => number(p, key)).sorted()
+  numbers[people.size - 1] - numbers[0]
+}
+
+fn Survey.plain_split(self, people: [Person], staff: [Person]) -> List<List<Person>> {
+  is_tenure_wider = span(people, 1) * span(staff, 0) > span(people, 0) * span(staff, 1)
+  for key in if is_tenure_wider { [1, 0] } else { [0, 1] } {
+    cuts = every_cut(people, key).filter(cut => @accepts(cut.first) and @accepts(cut.second))
+    if cuts.min_by(cut => (cut.first.size - cut.second.size).abs()) is some(cut) {
+      return @plain_split(cut.first, staff) + @plain_split(cut.second, staff)
+    }
+  }
+
+  [copy people]
+}
+
+test "ordered keys are cut just as a plain version cuts them" (survey: Survey) {
+  staff = survey.staff()
+  if not survey.accepts(staff) { return }
+
+  expect survey.split(staff, ordered_keys()).map(group => people_in(group, staff))
+    == survey.plain_split(staff, staff)
+}
