@@ -5,7 +5,7 @@ pub module
 
 import ./src/column { Column }
 import ./src/description as descriptions { Value, covers }
-import ./src/minimums as limits { Minimums }
+import ./src/minimums as limits { Minimums, variety_of }
 import ./src/partition { Leaf }
 
 pub type Description = descriptions.Description
@@ -60,8 +60,15 @@ pub fn split<Record>(
   variety: Variety<Record>? = none,
   search_limit: Size = default_search_limit,
 ) -> List<Group> fails Refusal {
+  // Every group meets the minimums, and the request is refused only if the whole set doesn't.
+  claim if succeeds {
+    every group in result { is_acceptable(group.members, records, min_size, variety) }
+  }
+
+  claim succeeds == is_acceptable(positions(records.size), records, min_size, variety)
+
   minimums = minimums_for(records, min_size, variety)
-  everyone = List.filled_by(records.size, position => Size(position))
+  everyone = positions(records.size)
   if minimums.refusal(everyone) is some(refusal) { fail refusal }
 
   columns = keys.map(key => key.column(records))
@@ -90,6 +97,12 @@ fn Key.column(self, records: [Record]) -> Column {
   }
 }
 
+fn positions(count: Size) -> List<Size> {
+  claim result.size == count and every at, position in result { position == at }
+
+  List.filled_by(count, position => Size(position))
+}
+
 // If variety isn't asked for, everyone gives the same answer, and one is enough.
 fn minimums_for<Record>(records: [Record], size: Minimum, variety: Variety<Record>?) -> Minimums {
   match variety {
@@ -108,4 +121,16 @@ fn group_of<Record>(leaf: Leaf, keys: [Key<Record>]) -> Group {
   reasons =
     List.filled_by(keys.size, at => Reason { key: keys[at].name, obstacle: leaf.obstacles[at] })
   Group { members: leaf.cell.members, description: Description { terms }, reasons }
+}
+
+spec fn is_acceptable<Record>(
+  members: [Size],
+  records: [Record],
+  min_size: Int,
+  variety: Variety<Record>?,
+) -> Bool {
+  members.size >= min_size
+    and if variety is some(asked) {
+      variety_of(records.map(record => asked.answer(record)), members) >= asked.at_least
+    }
 }

@@ -19,15 +19,47 @@ pub Refusal is Shown {
   }
 }
 
+pub spec fn Minimums.are_met_by(self, members: [Size]) -> Bool {
+  members.size >= @size and variety_of(@answers, members) >= @variety
+}
+
+// The number of members whose answer no earlier member gave.
+pub spec fn variety_of(answers: [Text], members: [Size]) -> Int {
+  claim 0 <= result <= members.size
+
+  last = members.last() else return 0
+  earlier = members[..members.size - 1]
+  is_new = last < answers.size and not is_given(answers[last], answers, earlier)
+  variety_of(answers, earlier) + Int(is_new)
+}
+
+spec fn is_given(answer: Text, answers: [Text], members: [Size]) -> Bool {
+  any member in members { member < answers.size and answers[member] == answer }
+}
+
+proof fn variety_only_grows(answers: [Text], members: [Size], count: Int) {
+  require 0 <= count <= members.size
+  claim variety_of(answers, members[..count]) <= variety_of(answers, members)
+}
+
 // Says why these members can't be shown as a group, or returns none if they can.
 pub fn Minimums.refusal(self, members: [Size]) -> Refusal? {
+  claim (result is none) == @are_met_by(members)
+
   if members.size < @size {
     return :too_few_records(Shortfall { found: members.size, needed: @size })
   }
 
   var seen = Set<Text>()
-  for member in members {
+  for at, member in members {
+    invariant seen.size == variety_of(@answers, members[..at]) and seen.size < @variety
+    invariant every answer: Text {
+      seen.has(answer) == is_given(answer, @answers, members[..at])
+    }
+
     seen.add(@answers[member])
+    prove seen.size == variety_of(@answers, members[..at + 1])
+    proof variety_only_grows(@answers, members, at + 1)
     if seen.size >= @variety { return none }
   }
 

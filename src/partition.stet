@@ -21,11 +21,17 @@ pub fn leaves(
   minimums: Minimums,
   search_limit: Size,
 ) -> List<Leaf> {
+  proved require minimums.are_met_by(members)
+  claim every leaf in result { minimums.are_met_by(leaf.cell.members) }
+
   whole = Cell.of(columns, members)
 
   // Lopsided cuts can nest deeply, so the cells wait in a list and not on the stack.
   var waiting: List<Cell> = [whole], done = List<Leaf>()
   while waiting.pop() is some(cell) {
+    invariant every other in waiting { minimums.are_met_by(other.members) }
+    invariant every leaf in done { minimums.are_met_by(leaf.cell.members) }
+
     match take try_keys(columns, cell, widest_first(cell, whole), minimums, search_limit) {
       :halved(first, second) => {
         waiting.push(second)
@@ -67,6 +73,10 @@ fn try_keys(
   minimums: Minimums,
   search_limit: Size,
 ) -> Outcome {
+  claim if result is :halved(first, second) {
+    minimums.are_met_by(first.members) and minimums.are_met_by(second.members)
+  }
+
   var obstacles = List.filled(columns.size, Obstacle.one_value)
   for key in keys {
     (first, second) = sides(columns[key], cell.members, minimums, search_limit) catch obstacle {
