@@ -67,6 +67,13 @@ pub fn split<Record>(
 
   claim succeeds == is_acceptable(positions(records.size), records, min_size, variety)
 
+  // Every record is in exactly one group, and the groups have nothing else.
+  claim if succeeds {
+    every position: Size {
+      result.sum(group => group.members.count_of(position)) == Int(position < records.size)
+    }
+  }
+
   minimums = minimums_for(records, min_size, variety)
   everyone = positions(records.size)
   if minimums.refusal(everyone) is some(refusal) { fail refusal }

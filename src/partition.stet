@@ -23,6 +23,9 @@ pub fn leaves(
 ) -> List<Leaf> {
   proved require minimums.are_met_by(members)
   claim every leaf in result { minimums.are_met_by(leaf.cell.members) }
+  claim every member: Size {
+    result.sum(leaf => leaf.cell.members.count_of(member)) == (old members).count_of(member)
+  }
 
   whole = Cell.of(columns, members)
 
@@ -31,6 +34,11 @@ pub fn leaves(
   while waiting.pop() is some(cell) {
     invariant every other in waiting { minimums.are_met_by(other.members) }
     invariant every leaf in done { minimums.are_met_by(leaf.cell.members) }
+    invariant every member: Size {
+      waiting.sum(other => other.members.count_of(member))
+          + done.sum(leaf => leaf.cell.members.count_of(member))
+        == whole.members.count_of(member)
+    }
 
     match take try_keys(columns, cell, widest_first(cell, whole), minimums, search_limit) {
       :halved(first, second) => {
@@ -77,6 +85,10 @@ fn try_keys(
     minimums.are_met_by(first.members) and minimums.are_met_by(second.members)
   }
 
+  claim if result is :halved(first, second) {
+    is_shared_out(cell.members, first.members, second.members)
+  }
+
   var obstacles = List.filled(columns.size, Obstacle.one_value)
   for key in keys {
     (first, second) = sides(columns[key], cell.members, minimums, search_limit) catch obstacle {
@@ -102,6 +114,8 @@ fn sides(
   minimums: Minimums,
   search_limit: Size,
 ) -> (List<Size>, List<Size>) fails Obstacle {
+  claim if succeeds { is_shared_out(members, result.0, result.1) }
+
   match column {
     :numbers(numbers) => {
       threshold = ordered_cut.threshold(numbers, members, minimums)
@@ -116,4 +130,10 @@ fn sides(
 
 inline fn separate(members: [Size], goes_first: fn(Size) -> Bool) -> (List<Size>, List<Size>) {
   (members.filter(member => goes_first(member)), members.filter(member => not goes_first(member)))
+}
+
+spec fn is_shared_out(members: [Size], first: [Size], second: [Size]) -> Bool {
+  every member: Size {
+    first.count_of(member) + second.count_of(member) == members.count_of(member)
+  }
 }
