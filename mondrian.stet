@@ -74,6 +74,15 @@ pub fn split<Record>(
     }
   }
 
+  // Every record fits its group's description.
+  claim if succeeds {
+    every group in result {
+      every member in group.members {
+        member < records.size and is_fit(records[member], keys, group.description)
+      }
+    }
+  }
+
   minimums = minimums_for(records, min_size, variety)
   everyone = positions(records.size)
   if minimums.refusal(everyone) is some(refusal) { fail refusal }
@@ -86,6 +95,7 @@ pub fn split<Record>(
 // records that were split.
 pub fn fits<Record>(record: Record, keys: [Key<Record>], description: Description) -> Bool {
   require keys.size == description.terms.size
+  claim result == is_fit(record, keys, description)
 
   every at, term in description.terms { covers(term.extent, keys[at].value(record)) }
 }
@@ -98,6 +108,8 @@ fn Key.value(self, record: Record) -> Value {
 }
 
 fn Key.column(self, records: [Record]) -> Column {
+  claim every at, record in records { result.value(at) == @value(record) }
+
   match @reader {
     :number(number_of) => :numbers(records.map(record => number_of(record)))
     :category(category_of) => :categories(records.map(record => category_of(record)))
@@ -140,4 +152,9 @@ spec fn is_acceptable<Record>(
     and if variety is some(asked) {
       variety_of(records.map(record => asked.answer(record)), members) >= asked.at_least
     }
+}
+
+spec fn is_fit<Record>(record: Record, keys: [Key<Record>], description: Description) -> Bool {
+  description.terms.size == keys.size
+    and every at, key in keys { covers(description.terms[at].extent, key.value(record)) }
 }

@@ -1,16 +1,24 @@
 // Every record's value for one key. From here on, a record is just its position.
-import ./description { Extent }
+import ./description { Extent, Value, covers }
 
 pub type Column = numbers(List<Int>) | categories(List<Text>)
 
 // Returns the narrowest extent that has the values of all these members.
 pub fn Column.extent(self, members: [Size]) -> Extent {
   require not members.is_empty()
+  claim @is_spanned_by(result, members)
 
   match self {
     :numbers(numbers) => {
       var low = numbers[members[0]], high = low
-      for member in members {
+      for at, member in members {
+        invariant every other in members[..at] {
+          other < numbers.size and low <= numbers[other] <= high
+        }
+
+        invariant any other in members { other < numbers.size and numbers[other] == low }
+        invariant any other in members { other < numbers.size and numbers[other] == high }
+
         low = min(low, numbers[member])
         high = max(high, numbers[member])
       }
@@ -19,8 +27,39 @@ pub fn Column.extent(self, members: [Size]) -> Extent {
     }
     :categories(categories) => {
       var seen = Set<Text>()
-      for member in members { seen.add(categories[member]) }
+      for at, member in members {
+        invariant every other in members[..at] {
+          other < categories.size and seen.has(categories[other])
+        }
+
+        invariant every category in seen {
+          any other in members { other < categories.size and categories[other] == category }
+        }
+
+        seen.add(categories[member])
+      }
+
       :one_of(seen.keys().sorted())
     }
   }
+}
+
+pub spec fn Column.value(self, member: Int) -> Value? {
+  match self {
+    :numbers(numbers) => :number(try numbers.get(member))
+    :categories(categories) => :category(try categories.get(member))
+  }
+}
+
+// The extent has every member's value, and each value that it names is some member's.
+pub spec fn Column.is_spanned_by(self, extent: Extent, members: [Size]) -> Bool {
+  (every member in members { @value(member) is some(value) and covers(extent, value) })
+    and match extent {
+      :range(low, high) => @is_held(:number(low), members) and @is_held(:number(high), members)
+      :one_of(categories) => every category in categories { @is_held(:category(category), members) }
+    }
+}
+
+spec fn Column.is_held(self, value: Value, members: [Size]) -> Bool {
+  any member in members { @value(member) == value }
 }

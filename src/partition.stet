@@ -23,6 +23,7 @@ pub fn leaves(
 ) -> List<Leaf> {
   proved require minimums.are_met_by(members)
   claim every leaf in result { minimums.are_met_by(leaf.cell.members) }
+  claim every leaf in result { leaf.cell.is_described(columns) }
   claim every member: Size {
     result.sum(leaf => leaf.cell.members.count_of(member)) == (old members).count_of(member)
   }
@@ -34,6 +35,8 @@ pub fn leaves(
   while waiting.pop() is some(cell) {
     invariant every other in waiting { minimums.are_met_by(other.members) }
     invariant every leaf in done { minimums.are_met_by(leaf.cell.members) }
+    invariant every other in waiting { other.is_described(columns) }
+    invariant every leaf in done { leaf.cell.is_described(columns) }
     invariant every member: Size {
       waiting.sum(other => other.members.count_of(member))
           + done.sum(leaf => leaf.cell.members.count_of(member))
@@ -53,6 +56,8 @@ pub fn leaves(
 }
 
 fn Cell.of(columns: [Column], take members: List<Size>) -> Cell {
+  claim result.members == old members and result.is_described(columns)
+
   Cell { extents: columns.map(column => column.extent(members)), members }
 }
 
@@ -83,6 +88,10 @@ fn try_keys(
 ) -> Outcome {
   claim if result is :halved(first, second) {
     minimums.are_met_by(first.members) and minimums.are_met_by(second.members)
+  }
+
+  claim if result is :halved(first, second) {
+    first.is_described(columns) and second.is_described(columns)
   }
 
   claim if result is :halved(first, second) {
@@ -136,4 +145,9 @@ spec fn is_shared_out(members: [Size], first: [Size], second: [Size]) -> Bool {
   every member: Size {
     first.count_of(member) + second.count_of(member) == members.count_of(member)
   }
+}
+
+pub spec fn Cell.is_described(self, columns: [Column]) -> Bool {
+  @extents.size == columns.size
+    and every key, column in columns { column.is_spanned_by(@extents[key], @members) }
 }
