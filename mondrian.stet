@@ -60,35 +60,25 @@ pub fn split<Record>(
   variety: Variety<Record>? = none,
   search_limit: Size = default_search_limit,
 ) -> List<Group> fails Refusal {
-  // Every group meets the minimums, and the request is refused only if the whole set doesn't.
+  claim succeeds == is_acceptable(positions(records.size), records, min_size, variety)
   claim if succeeds {
     every group in result { is_acceptable(group.members, records, min_size, variety) }
   }
 
-  claim succeeds == is_acceptable(positions(records.size), records, min_size, variety)
-
-  // Every record is in exactly one group, and the groups have nothing else.
-  claim if succeeds {
-    every position: Size {
-      result.sum(group => group.members.count_of(position)) == Int(position < records.size)
-    }
-  }
-
-  // Every record fits its group's description.
-  claim if succeeds {
-    every group in result {
-      every member in group.members {
-        member < records.size and is_fit(records[member], keys, group.description)
-      }
-    }
-  }
+  claim if succeeds { each_is_in_one_group(records.size, result) }
+  claim if succeeds { each_fits_its_group(records, keys, result) }
+  claim if succeeds { none_fits_two(keys, result) }
+  claim if succeeds { equals_stay_together(records, keys, result) }
 
   minimums = minimums_for(records, min_size, variety)
   everyone = positions(records.size)
   if minimums.refusal(everyone) is some(refusal) { fail refusal }
 
   columns = keys.map(key => key.column(records))
-  partition.leaves(columns, everyone, minimums, search_limit).map(leaf => group_of(leaf, keys))
+  leaves = partition.leaves(columns, everyone, minimums, search_limit)
+  groups = leaves.map(leaf => group_of(leaf, keys))
+  proof fitting_keeps_equals_together(records, keys, groups)
+  groups
 }
 
 // Whether a record fits a description that was made with these keys. It needn't be one of the
@@ -142,6 +132,8 @@ fn group_of<Record>(leaf: Leaf, keys: [Key<Record>]) -> Group {
   Group { members: leaf.cell.members, description: Description { terms }, reasons }
 }
 
+// The claims on `split` are written in these terms, which are never compiled.
+
 spec fn is_acceptable<Record>(
   members: [Size],
   records: [Record],
@@ -157,4 +149,72 @@ spec fn is_acceptable<Record>(
 spec fn is_fit<Record>(record: Record, keys: [Key<Record>], description: Description) -> Bool {
   description.terms.size == keys.size
     and every at, key in keys { covers(description.terms[at].extent, key.value(record)) }
+}
+
+// The groups have no other members, either.
+spec fn each_is_in_one_group(record_count: Int, groups: [Group]) -> Bool {
+  every position: Size {
+    groups.sum(group => group.members.count_of(position)) == Int(position < record_count)
+  }
+}
+
+spec fn each_fits_its_group<Record>(
+  records: [Record],
+  keys: [Key<Record>],
+  groups: [Group],
+) -> Bool {
+  every group in groups {
+    every member in group.members {
+      member < records.size and is_fit(records[member], keys, group.description)
+    }
+  }
+}
+
+// This covers any record at all, and not only those that were split.
+spec fn none_fits_two<Record>(keys: [Key<Record>], groups: [Group]) -> Bool {
+  every record: Record {
+    every j in 0..groups.size {
+      every i in 0..j {
+        not (is_fit(record, keys, groups[i].description)
+          and is_fit(record, keys, groups[j].description))
+      }
+    }
+  }
+}
+
+spec fn equals_stay_together<Record>(
+  records: [Record],
+  keys: [Key<Record>],
+  groups: [Group],
+) -> Bool {
+  every a in 0..records.size {
+    every b in 0..records.size {
+      if every key in keys { key.value(records[a]) == key.value(records[b]) } {
+        every group in groups { group.members.has(a) == group.members.has(b) }
+      }
+    }
+  }
+}
+
+// Equal records fit the same descriptions, and each record fits only its own group's.
+proof fn fitting_keeps_equals_together<Record>(
+  records: [Record],
+  keys: [Key<Record>],
+  groups: [Group],
+) {
+  require each_is_in_one_group(records.size, groups)
+  require each_fits_its_group(records, keys, groups), none_fits_two(keys, groups)
+  claim equals_stay_together(records, keys, groups)
+
+  prove every a in 0..records.size {
+    any group in groups { group.members.has(a) }
+  } by {
+    prove groups.sum(group => group.members.count_of(a)) == 1
+  }
+
+  prove every a in 0..records.size {
+    every group in groups {
+      group.members.has(a) == is_fit(records[a], keys, group.description)
+    }
+  }
 }

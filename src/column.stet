@@ -63,3 +63,16 @@ pub spec fn Column.is_spanned_by(self, extent: Extent, members: [Size]) -> Bool 
 spec fn Column.is_held(self, value: Value, members: [Size]) -> Bool {
   any member in members { @value(member) == value }
 }
+
+// The first's numbers are all below the second's, or they have no category in common.
+pub spec fn Column.separates(self, first: [Size], second: [Size]) -> Bool {
+  every a in first {
+    every b in second {
+      match self {
+        :numbers(numbers) => a < numbers.size and b < numbers.size and numbers[a] < numbers[b]
+        :categories(categories) =>
+          a < categories.size and b < categories.size and categories[a] != categories[b]
+      }
+    }
+  }
+}

@@ -35,3 +35,13 @@ pub Description is Shown {
     @terms.map(term => "{term.key} {term.extent}").join(", ")
   }
 }
+
+pub spec fn are_disjoint(a: Extent, b: Extent) -> Bool {
+  every value: Value { not (covers(a, value) and covers(b, value)) }
+}
+
+pub spec fn is_inside(inner: Extent, outer: Extent) -> Bool {
+  every value: Value {
+    if covers(inner, value) { covers(outer, value) }
+  }
+}

@@ -1,7 +1,7 @@
 // Splits the records again and again, until no group has an acceptable cut.
 import ./category_cut
 import ./column { Column }
-import ./description { Extent }
+import ./description { Extent, are_disjoint, is_inside }
 import ./minimums { Minimums, Obstacle }
 import ./ordered_cut
 
@@ -24,6 +24,10 @@ pub fn leaves(
   proved require minimums.are_met_by(members)
   claim every leaf in result { minimums.are_met_by(leaf.cell.members) }
   claim every leaf in result { leaf.cell.is_described(columns) }
+  claim every j in 0..result.size {
+    every i in 0..j { are_apart(result[i].cell, result[j].cell) }
+  }
+
   claim every member: Size {
     result.sum(leaf => leaf.cell.members.count_of(member)) == (old members).count_of(member)
   }
@@ -37,6 +41,18 @@ pub fn leaves(
     invariant every leaf in done { minimums.are_met_by(leaf.cell.members) }
     invariant every other in waiting { other.is_described(columns) }
     invariant every leaf in done { leaf.cell.is_described(columns) }
+    invariant every j in 0..done.size {
+      every i in 0..j { are_apart(done[i].cell, done[j].cell) }
+    }
+
+    invariant every j in 0..waiting.size {
+      every i in 0..j { are_apart(waiting[j], waiting[i]) }
+    }
+
+    invariant every leaf in done {
+      every other in waiting { are_apart(leaf.cell, other) }
+    }
+
     invariant every member: Size {
       waiting.sum(other => other.members.count_of(member))
           + done.sum(leaf => leaf.cell.members.count_of(member))
@@ -86,6 +102,11 @@ fn try_keys(
   minimums: Minimums,
   search_limit: Size,
 ) -> Outcome {
+  proved require cell.is_described(columns)
+  claim if result is :halved(first, second) {
+    are_apart(first, second) and first.is_within(cell) and second.is_within(cell)
+  }
+
   claim if result is :halved(first, second) {
     minimums.are_met_by(first.members) and minimums.are_met_by(second.members)
   }
@@ -124,6 +145,7 @@ fn sides(
   search_limit: Size,
 ) -> (List<Size>, List<Size>) fails Obstacle {
   claim if succeeds { is_shared_out(members, result.0, result.1) }
+  claim if succeeds { column.separates(result.0, result.1) }
 
   match column {
     :numbers(numbers) => {
@@ -150,4 +172,13 @@ spec fn is_shared_out(members: [Size], first: [Size], second: [Size]) -> Bool {
 pub spec fn Cell.is_described(self, columns: [Column]) -> Bool {
   @extents.size == columns.size
     and every key, column in columns { column.is_spanned_by(@extents[key], @members) }
+}
+
+pub spec fn are_apart(a: Cell, b: Cell) -> Bool {
+  any key in 0..min(a.extents.size, b.extents.size) { are_disjoint(a.extents[key], b.extents[key]) }
+}
+
+spec fn Cell.is_within(self, outer: Cell) -> Bool {
+  @extents.size == outer.extents.size
+    and every key, extent in @extents { is_inside(extent, outer.extents[key]) }
 }
