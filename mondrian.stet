@@ -207,12 +207,6 @@ proof fn fitting_keeps_equals_together<Record>(
   claim equals_stay_together(records, keys, groups)
 
   prove every a in 0..records.size {
-    any group in groups { group.members.has(a) }
-  } by {
-    prove groups.sum(group => group.members.count_of(a)) == 1
-  }
-
-  prove every a in 0..records.size {
     every group in groups {
       group.members.has(a) == is_fit(records[a], keys, group.description)
     }

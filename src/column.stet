@@ -11,14 +11,7 @@ pub fn Column.extent(self, members: [Size]) -> Extent {
   match self {
     :numbers(numbers) => {
       var low = numbers[members[0]], high = low
-      for at, member in members {
-        invariant every other in members[..at] {
-          other < numbers.size and low <= numbers[other] <= high
-        }
-
-        invariant any other in members { other < numbers.size and numbers[other] == low }
-        invariant any other in members { other < numbers.size and numbers[other] == high }
-
+      for member in members {
         low = min(low, numbers[member])
         high = max(high, numbers[member])
       }

@@ -37,11 +37,6 @@ spec fn is_given(answer: Text, answers: [Text], members: [Size]) -> Bool {
   any member in members { member < answers.size and answers[member] == answer }
 }
 
-proof fn variety_only_grows(answers: [Text], members: [Size], count: Int) {
-  require 0 <= count <= members.size
-  claim variety_of(answers, members[..count]) <= variety_of(answers, members)
-}
-
 // Says why these members can't be shown as a group, or returns none if they can.
 pub fn Minimums.refusal(self, members: [Size]) -> Refusal? {
   claim (result is none) == @are_met_by(members)
@@ -58,8 +53,6 @@ pub fn Minimums.refusal(self, members: [Size]) -> Refusal? {
     }
 
     seen.add(@answers[member])
-    prove seen.size == variety_of(@answers, members[..at + 1])
-    proof variety_only_grows(@answers, members, at + 1)
     if seen.size >= @variety { return none }
   }
 

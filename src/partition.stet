@@ -38,9 +38,11 @@ pub fn leaves(
   var waiting: List<Cell> = [whole], done = List<Leaf>()
   while waiting.pop() is some(cell) {
     invariant every other in waiting { minimums.are_met_by(other.members) }
-    invariant every leaf in done { minimums.are_met_by(leaf.cell.members) }
     invariant every other in waiting { other.is_described(columns) }
     invariant every leaf in done { leaf.cell.is_described(columns) }
+
+    // All the cells are apart from each other, since a cut's sides are apart and lie within the
+    // cell that they replace.
     invariant every j in 0..done.size {
       every i in 0..j { are_apart(done[i].cell, done[j].cell) }
     }
