@@ -3,6 +3,7 @@
 ## Open questions
 - **What are a group's "shared categories"?** We take them to be the categories that its members have between them, as in "office Bath or York". Writing "any office" for a mixed group would let a record fit two descriptions.
 - **What is "variety"?** We take it to be the number of different answers in a group. Nine people who say yes and one who says no have a variety of 2.
+- **Must a group be split whenever it can be?** Finding a division of categories with enough variety on both sides is NP-hard, so that search has a limit, which the caller can raise. A group that reaches it is still valid, and its reason is `:gave_up`.
 
 ## Rules that must always hold
 1. Nobody is shown in a group that's too small, or whose answers are too alike.
@@ -11,3 +12,13 @@
 4. Every record fits its group's description, and no record fits two descriptions.
 5. Records that are equal on all the keys are never separated.
 6. If I'm told that a group can't be split on a key, then it can't, and for the reason that I'm given.
+
+## Other rules
+- A minimum is at least 1, so an empty list of records is always refused. If both minimums are missed, the refusal is for size.
+- With no keys there's one group, which is described as "all records".
+- Of two keys that are as wide, the one listed first is cut. Of two ordered cuts that are as near the median, the lower is taken.
+- A division of categories is near the middle, but isn't always the most even one.
+- Groups come in the order of the cuts: the lower side first, or the side with the largest category.
+- The order of the records affects only the positions in `members`.
+- Categories and answers are compared exactly, so "York" and "york" differ. An empty text is a value like any other.
+- Ranges are as narrow as the members allow, so a new record may fit no description.

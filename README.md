@@ -1,2 +1,78 @@
 # mondrian
-A Stet package that splits records along several keys into narrow groups that all meet a minimum size.
+A Stet package that splits records along several keys into narrow groups that all meet a minimum size. Use it to break a staff survey down by age, tenure and office without ever showing a group of three people.
+
+Add it with `stet add DIR you/mondrian`, where DIR is this folder.
+
+```stet
+import you/mondrian { Variety }
+
+data Response { age: Int, office: Text, answer: Text }
+
+fn age(response: Response) -> Int { response.age }
+fn office(response: Response) -> Text { response.office }
+fn answer(response: Response) -> Text { response.answer }
+
+fn main() {
+  responses = [
+    Response { age: 24, office: "York", answer: "yes" },
+    Response { age: 52, office: "Leeds", answer: "no" },
+    Response { age: 31, office: "York", answer: "no" },
+    Response { age: 47, office: "Bath", answer: "yes" },
+    Response { age: 28, office: "York", answer: "yes" },
+    Response { age: 60, office: "Leeds", answer: "yes" },
+  ]
+
+  keys = [mondrian.ordered("age", age), mondrian.categorical("office", office)]
+
+  // Three keeps this example short. A real survey needs more.
+  groups = mondrian.split(responses, keys, min_size: 3, variety: Variety { at_least: 2, answer })
+  for group in groups { Console.print("{group.description}: {group.members.size} people") }
+}
+```
+```text
+age 24 to 31, office York: 3 people
+age 47 to 60, office Bath or Leeds: 3 people
+```
+
+demo/main.stet is a fuller example. Run it with `stet run demo/main.stet`.
+
+## The calls
+| Call | What it does |
+|-|-|
+| `ordered(name, f)` | Makes a key from a named function that returns an Int. Give a date as a day number, and 2.5 years as 30 months. |
+| `categorical(name, f)` | Makes a key from a named function that returns a Text. |
+| `split(records, keys, min_size, variety, search_limit)` | Returns the groups. The last two are optional. If the records as a whole fall short, it fails with `:too_few_records` or `:too_few_answers`. |
+| `fits(record, keys, description)` | Says whether a record fits a description that was made with those keys. |
+
+A group has its `members`, as positions in your list, and a `description`, with a `:range(low, high)` or `:one_of(categories)` for each key. Its `reasons` say, for each key, why it wasn't split further:
+
+| Obstacle | Meaning |
+|-|-|
+| `:one_value` | All of its members have the same value. |
+| `:too_small` | Every cut leaves a side too small. |
+| `:too_alike` | Some cuts have big enough sides, but each leaves one with too few different answers. |
+| `:gave_up` | There may be a way to divide its categories, but the search reached `search_limit`. The default is enough for any group of up to 14 categories. |
+
+## How it splits
+A key's width is the share of its whole range, or of its categories, that a group spans. Each group is cut on the widest key that has an acceptable cut. An ordered key is cut as near its median as the minimums allow, and categories are dealt into two sides of about the same size.
+
+A million records with three keys took 4 seconds, and 17 when each had a category of its own.
+
+## Before you publish
+- Publish descriptions and totals. Keep `members` and `reasons` to yourself, since a reason can hint at the answers.
+- A description names values that its members really have, so "age 47 to 60" shows that somebody is 60.
+- The minimums hold for one breakdown. Two breakdowns of the same people can be compared to single somebody out.
+
+## What's proved
+Whenever `split` returns groups:
+- Every record is in exactly one group, and fits that group's description.
+- No record fits two descriptions, even a record that wasn't among those that were split.
+- Records that are equal on all the keys are in the same group.
+
+It's also proved that a request is refused exactly when the records as a whole fall short of the minimums.
+
+That every group meets the minimums is **checked on every call**: both sides of each cut are counted again, and a side that fell short would cause a panic. It's proved that this check is right, and that no group gets past it.
+
+The proofs are checked for records of type Int, with any key functions. The package only passes a record to your functions, and never looks inside one.
+
+**Only tested:** which cuts are chosen, that splitting goes on as far as it can, that the reasons are true, the numbers in a refusal, the printed text, and that `split` ends without a panic. The tests compare it with plain versions that try every cut.
