@@ -27,7 +27,7 @@ test "a key reads its value from every record" {
 
 fn aged(ages: [Int]) -> List<Person> { ages.map(age => Person { age }) }
 fn described(groups: [Group]) -> List<Text> { groups.map(group => "{group.description}") }
-fn two_answers() -> Variety<Person> { Variety { at_least: 2, answer } }
+fn answers(at_least: Minimum) -> Variety<Person> { Variety { at_least, answer } }
 
 test "groups come with their members, descriptions and reasons" {
   groups = split(aged([50, 21, 34, 58, 25, 30, 30]), age_and_office(), min_size: 3)
@@ -59,7 +59,7 @@ test "a group isn't split if a side would all give the same answer" {
   staff = [Person { age: 20, answer: "no" }] + aged([30, 40, 50])
   expect split(staff, age_and_office(), min_size: 2).size == 2
 
-  groups = split(staff, age_and_office(), min_size: 2, variety: two_answers())
+  groups = split(staff, age_and_office(), min_size: 2, variety: answers(2))
   expect described(groups) == ["age 20 to 50, office York"]
   expect groups[0].reasons[0] == Reason { key: "age", obstacle: :too_alike }
 }
@@ -79,7 +79,7 @@ test "the request is refused if the records as a whole fall short" {
     aged([20, 30, 40]),
     age_and_office(),
     min_size: 1,
-    variety: two_answers(),
+    variety: answers(2),
   ) fails :too_few_answers(Shortfall { found: 1, needed: 2 })
 }
 
@@ -109,4 +109,59 @@ test "a key may span all of Int" {
   groups = split(aged([Int.max_value(), Int.min_value(), -1, 0]), age_and_office(), min_size: 2)
   expect groups.map(group => group.description.terms[0].extent)
     == [:range(Int.min_value(), -1), :range(0, Int.max_value())]
+}
+
+// These staff make the search try every division of their offices. Each office has an answer of its
+// own, except for the smallest, which has plenty. A side needs an answer for each office, so both
+// need the smallest, and the search only finds that out when it comes to deal it, last of all.
+fn hardest_staff(office_count: Size) -> List<Person> {
+  var staff = List.filled_by(office_count + 1, at => Person { age: 30, answer: "view {at}" })
+  for number in 1..office_count {
+    staff.grow_by(office_count + 2, Person { age: 30, office: "{number}", answer: "{number}" })
+  }
+
+  staff
+}
+
+fn by_office() -> List<Key<Person>> { [categorical("office", office)] }
+fn obstacles(groups: [Group]) -> List<Obstacle> { groups.map(group => group.reasons[0].obstacle) }
+
+test "the default search limit is enough for the hardest 14 categories" {
+  expect obstacles(split(hardest_staff(14), by_office(), 1, answers(14))) == [:too_alike]
+}
+
+test "a limit above the default settles what the default gives up on" {
+  staff = hardest_staff(15)
+  expect obstacles(split(staff, by_office(), 1, answers(15))) == [:gave_up]
+  expect obstacles(split(staff, by_office(), 1, answers(15), search_limit: 20_000)) == [:too_alike]
+}
+
+test "a limit below the default is kept to the move" {
+  // Five offices can be dealt in 1 + 2 + 4 + 8 + 16 moves, and six of those are free.
+  staff = hardest_staff(6)
+  expect obstacles(split(staff, by_office(), 1, answers(6), search_limit: 24)) == [:gave_up]
+  expect obstacles(split(staff, by_office(), 1, answers(6), search_limit: 25)) == [:too_alike]
+}
+
+// Even dealing misses the one division into 14 and 14.
+fn awkward_offices(age: Int) -> List<Person> {
+  [("Bath", 7), ("Hull", 7), ("Leeds", 5), ("Ripon", 5), ("York", 4)].flat_map(
+    ((office, headcount)) => List.filled(headcount, Person { age, office })
+  )
+}
+
+test "a search that gives up leaves the other keys to be cut, and the limit holds at every depth" {
+  staff = awkward_offices(20) + awkward_offices(60)
+  expect split(staff, age_and_office(), min_size: 14).map(group => group.members.size)
+    == [14, 14, 14, 14]
+  expect split(staff, age_and_office(), min_size: 14, search_limit: 0)
+      .map(group => (group.members.size, group.reasons[1].obstacle))
+    == [(28, :gave_up), (28, :gave_up)]
+
+  office_first = age_and_office().reversed()
+  expect described(split(staff, office_first, min_size: 28))
+    == ["office Bath or Hull, age 20 to 60", "office Leeds or Ripon or York, age 20 to 60"]
+  expect split(staff, office_first, min_size: 28, search_limit: 0)
+      .map(group => group.description.terms[1].extent)
+    == [:range(20, 20), :range(60, 60)]
 }
