@@ -1,6 +1,6 @@
 // Checks the rules in NOTES.md on generated surveys, from outside the package. The plain versions
 // here try every cut, and share no code with it.
-import mondrian { Extent, Group, Key, Obstacle, Shortfall, Variety }
+import mondrian { Extent, Group, Key, Minimum, Obstacle, Shortfall, Variety }
 import random
 
 data Person { age: Int, tenure: Int, office: Int, answer: Int }
@@ -16,30 +16,35 @@ fn ordered_keys() -> List<Key<Person>> {
 
 fn all_keys() -> List<Key<Person>> { ordered_keys() + [mondrian.categorical("office", office)] }
 
+data Survey { staff: List<Person>, min_size: Minimum, min_variety: Minimum }
+
 type Headcount = Int where 0 <= it <= 60
 type Spread = Int where 1 <= it <= 6
+type OfficeCount = Int where 1 <= it <= 14
 type Small = Int where 1 <= it <= 4
 
 // Each key has few values, so that there are many ties.
-data Survey {
+data Recipe {
   seed: u64,
   headcount: Headcount,
   ages: Spread,
   tenures: Spread,
-  offices: Spread,
+  offices: OfficeCount,
   answers: Spread,
   min_size: Spread,
   min_variety: Small,
 }
 
-fn Survey.staff(self) -> List<Person> {
+fn Recipe.survey(self) -> Survey {
   var rng = random.new(@seed)
-  List.filled_by(@headcount, _ => Person {
+  staff = List.filled_by(@headcount, _ => Person {
     age: rng.below(@ages).pow(2) - 4,
     tenure: rng.below(@tenures),
     office: min(rng.below(@offices), rng.below(@offices)),
     answer: min(rng.below(@answers), rng.below(@answers)),
   })
+
+  Survey { staff, min_size: @min_size, min_variety: @min_variety }
 }
 
 fn Survey.split(self, staff: [Person], keys: [Key<Person>]) -> List<Group> {
@@ -64,12 +69,20 @@ fn number(person: Person, key: Int) -> Int {
   if key == 0 { person.age } else { person.tenure }
 }
 
+fn offices_of(people: [Person]) -> List<Int> { Set.of(people.map(p => p.office)).keys() }
+
+fn subsets(items: [Int]) -> List<List<Int>> {
+  first = items.first() else return [[]]
+  rest = subsets(items[1..])
+  rest + rest.map(subset => subset + [first])
+}
+
 fn every_cut(people: [Person], key: Int) -> List<Cut> {
   cuts = if key < 2 {
     values = Set.of(people.map(p => number(p, key))).keys().sorted()
     values.map(value => cut_by(people, p => number(p, key) <= value))
   } else {
-    List.filled_by(64, offices => cut_by(people, p => (offices >> p.office) & 1 == 1))
+    subsets(offices_of(people)).map(offices => cut_by(people, p => offices.has(p.office)))
   }
 
   cuts.filter(cut => not cut.first.is_empty() and not cut.second.is_empty())
@@ -93,7 +106,7 @@ fn narrowest_extents(people: [Person]) -> List<Extent> {
 }
 
 fn check_rules(survey: Survey) {
-  staff = survey.staff()
+  staff = survey.staff
   keys = all_keys()
   if staff.size < survey.min_size {
     shortfall = Shortfall { found: staff.size, needed: survey.min_size }
@@ -126,17 +139,17 @@ fn check_rules(survey: Survey) {
   }
 
   for at in 0..staff.size {
-    newcomer = Person { ..staff[at], age: at % 26 - 4, office: at % 6 }
+    newcomer = Person { ..staff[at], age: at % 26 - 4, office: at % 14 }
     expect groups.count(group => mondrian.fits(newcomer, keys, group.description)) <= 1
   }
 }
 
-test "every rule holds, and every reason is true" (survey: Survey) { check_rules(survey) }
+test "every rule holds, and every reason is true" (recipe: Recipe) { check_rules(recipe.survey()) }
 
 // Generated surveys lean toward the small, and these are large enough to be cut many times.
-test "every rule holds of full surveys" {
-  var rng = random.new(each(0..300))
-  check_rules(Survey {
+fn full_survey(seed: Int) -> Survey {
+  var rng = random.new(u64(seed))
+  Recipe {
     seed: u64(rng.below(1_000_000)),
     headcount: 20 + rng.below(41),
     ages: 1 + rng.below(6),
@@ -145,14 +158,55 @@ test "every rule holds of full surveys" {
     answers: 3 + rng.below(4),
     min_size: 1 + rng.below(6),
     min_variety: 1 + rng.below(3),
-  })
+  }.survey()
 }
 
-test "the order of the records doesn't change the groups" (survey: Survey) {
-  staff = survey.staff()
+test "every rule holds of full surveys" { check_rules(full_survey(each(0..300))) }
+
+// With low minimums, groups end up with few offices, and their reasons are easy to get right. Here
+// there are 7 to 14 offices, and a side needs nearly half of the staff, or most of the answers.
+fn tight_survey(seed: Int) -> Survey {
+  var rng = random.new(u64(seed)), staff = List<Person>()
+  unit = 1 + rng.below(3)
+  for number in 0..7 + seed % 8 {
+    for _ in 0..unit * (1 + rng.below(3)) {
+      staff.push(Person { age: 0, tenure: 0, office: number, answer: rng.below(6 * unit) })
+    }
+  }
+
+  // No division gives both sides more answers than this.
+  most_variety = Set.of(staff.map(p => p.answer))
+      .keys()
+      .sum(given => min(offices_of(staff.filter(p => p.answer == given)).size, 2))
+    / 2
+  Survey {
+    staff,
+    min_size: if rng.below(4) == 0 { 1 } else { staff.size / 2 - rng.below(3) / 2 },
+    min_variety: if rng.below(4) == 0 { 1 } else { most_variety },
+  }
+}
+
+test "every rule holds of many categories that are hard to divide" {
+  check_rules(tight_survey(each(0..80)))
+}
+
+test "tight surveys leave groups of many categories, for both reasons" {
+  var reasons = List<Obstacle>()
+  for seed in 0..80 {
+    survey = tight_survey(seed)
+    if survey.split(survey.staff, all_keys()) is [whole] { reasons.push(whole.reasons[2].obstacle) }
+  }
+
+  expect reasons.count(reason => reason is :too_small) >= 5
+  expect reasons.count(reason => reason is :too_alike) >= 5
+}
+
+test "the order of the records doesn't change the groups" (recipe: Recipe) {
+  survey = recipe.survey()
+  staff = survey.staff
   if not survey.accepts(staff) { return }
 
-  var shuffled = copy staff, rng = random.new(survey.seed)
+  var shuffled = copy staff, rng = random.new(recipe.seed)
   rng.shuffle(edit shuffled)
   expect survey.split(shuffled, all_keys()).map(group => (group.description, group.reasons))
     == survey.split(staff, all_keys()).map(group => (group.description, group.reasons))
@@ -175,8 +229,9 @@ fn Survey.plain_split(self, people: [Person], staff: [Person]) -> List<List<Pers
   [copy people]
 }
 
-test "ordered keys are cut just as a plain version cuts them" (survey: Survey) {
-  staff = survey.staff()
+test "ordered keys are cut just as a plain version cuts them" (recipe: Recipe) {
+  survey = recipe.survey()
+  staff = survey.staff
   if not survey.accepts(staff) { return }
 
   expect survey.split(staff, ordered_keys()).map(group => people_in(group, staff))
