@@ -54,7 +54,9 @@ A group has its `members`, as positions in your list, and a `description`, with 
 | `:gave_up` | There may be a way to divide its categories, but the search reached `search_limit`. The default is enough for any group of up to 14 categories. |
 
 ## How it splits
-A key's width is the share of its whole range, or of its categories, that a group spans. Each group is cut on the widest key that has an acceptable cut. An ordered key is cut as near its median as the minimums allow, and categories are dealt into two sides of about the same size.
+Each group is cut on the widest key that has an acceptable cut. A key's width is the group's span divided by the span of all the records. A span is the highest number less the lowest, or the number of categories less one. So one category has no width, and three out of five have a width of a half.
+
+An ordered key is cut as near its median as the minimums allow. Categories are dealt out largest first, each to the smaller side, and if a side then falls short, the smallest ones are moved first. Unless you ask for variety, the larger side is at most a sixth bigger than in the most even division.
 
 A million records with three keys took 4 seconds, and 17 when each had a category of its own.
 

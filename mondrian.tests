@@ -49,6 +49,17 @@ test "the key that spans most of its whole range is cut next" {
   ]
 }
 
+test "three of five categories are as wide as half of a range" {
+  elders = [Person { age: 119, office: "Ripon" }] + aged([120, 120, 120])
+  for (oldest, first_group) in [(69, [0, 3]), (70, [0, 1])] {
+    young = [(20, "Bath"), (21, "Hull"), (22, "Leeds"), (oldest, "Bath")]
+    staff = young.map(((age, office)) => Person { age, office }) + elders
+
+    // Age parts the young from the elders. Then it wins only if it spans 50 of its 100 years.
+    expect split(staff, age_and_office(), min_size: 2)[0].members == first_group
+  }
+}
+
 test "a narrower key is cut if the widest can't be" {
   staff = [Person { age: 90, office: "Bath" }, Person { age: 20, office: "Bath" }] + aged([20, 20])
   expect described(split(staff, age_and_office(), min_size: 2))

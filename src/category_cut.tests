@@ -1,3 +1,5 @@
+import random
+
 // Each word is a category, named a, b, c and so on, and each of its letters is a member's answer.
 // Returns the names on the first side.
 fn divide(words: Str, size: Minimum, variety: Minimum = 1, search_limit: Size = 1000) -> Text {
@@ -44,4 +46,25 @@ test "a search that reaches its limit doesn't say that there's no division" {
   words = "yyyyyyy yyyyyyy yyyyy yyyyy yyyy"
   expect divide(words, 14) == "ab"
   expect divide(words, 14, search_limit: 0) fails :gave_up
+}
+
+// The plain version in tests/rules.tests deals as this module does. This test knows nothing of
+// dealing, and asks whether the result is really near the middle.
+test "without variety, the larger side is within a sixth of the smallest that it could be" {
+  seed = each(0..200)
+  var rng = random.new(u64(seed))
+  sizes = List.filled_by(2 + seed % 20, _ => 1 + rng.below(12))
+  total = sizes.sum()
+
+  var sums = Set.of([0])
+  for size in sizes { sums.extend(sums.map(sum => sum + size)) }
+  best = sums.map(sum => max(sum, total - sum)).min() else panic("there's always a sum")
+
+  words = sizes.map(size => "y".repeat(size)).join(" ")
+  for min_size in 1..=total - best {
+    first = divide(words, min_size).bytes.sum(name => sizes[name - 'a'])
+    expect 6 * max(first, total - first) <= 7 * best
+  }
+
+  expect divide(words, total - best + 1, search_limit: 10_000) fails :too_small
 }

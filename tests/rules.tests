@@ -61,6 +61,9 @@ fn people_in(group: Group, staff: [Person]) -> List<Person> { group.members.map(
 
 data Cut { first: List<Person>, second: List<Person> }
 
+fn Cut.larger_size(self) -> Int { max(@first.size, @second.size) }
+fn Survey.allows(self, cut: Cut) -> Bool { @accepts(cut.first) and @accepts(cut.second) }
+
 fn cut_by(people: [Person], test: fn(Person) -> Bool) -> Cut {
   Cut { first: people.filter(p => test(p)), second: people.filter(p => not test(p)) }
 }
@@ -92,7 +95,7 @@ fn Survey.obstacle(self, people: [Person], key: Int) -> Obstacle? {
   cuts = every_cut(people, key)
   if cuts.is_empty() { return :one_value }
   if cuts.all(cut => min(cut.first.size, cut.second.size) < @min_size) { return :too_small }
-  if cuts.any(cut => @accepts(cut.first) and @accepts(cut.second)) { none } else { :too_alike }
+  if cuts.any(cut => @allows(cut)) { none } else { :too_alike }
 }
 
 fn narrowest_extents(people: [Person]) -> List<Extent> {
@@ -212,17 +215,52 @@ test "the order of the records doesn't change the groups" (recipe: Recipe) {
     == survey.split(staff, all_keys()).map(group => (group.description, group.reasons))
 }
 
+// One number, or one category, spans nothing.
 fn span(people: [Person], key: Int) -> Int {
+  if key == 2 { return offices_of(people).size - 1 }
   numbers = people.map(p => number(p, key)).sorted()
   numbers[people.size - 1] - numbers[0]
 }
 
-fn Survey.plain_split(self, people: [Person], staff: [Person]) -> List<List<Person>> {
-  is_tenure_wider = span(people, 1) * span(staff, 0) > span(people, 0) * span(staff, 1)
-  for key in if is_tenure_wider { [1, 0] } else { [0, 1] } {
-    cuts = every_cut(people, key).filter(cut => @accepts(cut.first) and @accepts(cut.second))
-    if cuts.min_by(cut => (cut.first.size - cut.second.size).abs()) is some(cut) {
-      return @plain_split(cut.first, staff) + @plain_split(cut.second, staff)
+// Deals the offices out largest first, each to the smaller side, unless its bit of `exceptions` is
+// set. The smallest office has the lowest bit, so counting up moves the smallest offices first.
+fn dealt(people: [Person], exceptions: Int) -> Cut {
+  piles = people.group_by(office).values().sorted_by(pile => (-pile.size, office(pile[0])))
+  var first = List<Int>(), lead = 0
+  for at, pile in piles {
+    is_exception = (exceptions >> (piles.size - 1 - at)) & 1 == 1
+    if (lead <= 0) != is_exception {
+      first.push(pile[0].office)
+      lead += pile.size
+    } else {
+      lead -= pile.size
+    }
+  }
+
+  cut_by(people, p => first.has(p.office))
+}
+
+fn Survey.plain_cut(self, people: [Person], key: Int) -> Cut? {
+  if key < 2 {
+    return every_cut(people, key).filter(cut => @allows(cut)).min_by(cut => cut.larger_size())
+  }
+
+  for exceptions in 0..1 << span(people, key) {
+    cut = dealt(people, exceptions)
+    if @allows(cut) { return cut }
+  }
+
+  none
+}
+
+fn Survey.plain_split(self, people: [Person], keys: [Int]) -> List<List<Person>> {
+  var widest_first = keys.filter(key => span(people, key) > 0)
+  widest_first.sort_with(
+    (a, b) => span(people, a) * span(@staff, b) > span(people, b) * span(@staff, a)
+  )
+  for key in widest_first {
+    if @plain_cut(people, key) is some(cut) {
+      return @plain_split(cut.first, keys) + @plain_split(cut.second, keys)
     }
   }
 
@@ -235,5 +273,29 @@ test "ordered keys are cut just as a plain version cuts them" (recipe: Recipe) {
   if not survey.accepts(staff) { return }
 
   expect survey.split(staff, ordered_keys()).map(group => people_in(group, staff))
-    == survey.plain_split(staff, staff)
+    == survey.plain_split(staff, [0, 1])
+}
+
+fn check_cuts(survey: Survey) {
+  staff = survey.staff
+  if not survey.accepts(staff) { return }
+
+  // Ties go to the key that's listed first, so the offices are tried at both ends.
+  for order in [[0, 1, 2], [2, 1, 0]] {
+    keys = order.map(key => all_keys()[key])
+    expect survey.split(staff, keys).map(group => people_in(group, staff))
+      == survey.plain_split(staff, order)
+  }
+}
+
+test "both kinds of key are cut just as a plain version cuts them" (recipe: Recipe) {
+  check_cuts(recipe.survey())
+}
+
+test "full surveys are cut just as a plain version cuts them" {
+  check_cuts(full_survey(each(0..300)))
+}
+
+test "tight surveys are cut just as a plain version cuts them" {
+  check_cuts(tight_survey(each(0..80)))
 }
