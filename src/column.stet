@@ -44,6 +44,10 @@ pub spec fn Column.value(self, member: Int) -> Value? {
   }
 }
 
+pub spec fn Column.has_values_of(self, members: [Size]) -> Bool {
+  every member in members { @value(member) is not none }
+}
+
 // The extent has every member's value, and each value that it names is some member's.
 pub spec fn Column.is_spanned_by(self, extent: Extent, members: [Size]) -> Bool {
   (every member in members { @value(member) is some(value) and covers(extent, value) })

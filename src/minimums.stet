@@ -19,6 +19,10 @@ pub Refusal is Shown {
   }
 }
 
+pub spec fn Minimums.has_answers_of(self, members: [Size]) -> Bool {
+  every member in members { member < @answers.size }
+}
+
 pub spec fn Minimums.are_met_by(self, members: [Size]) -> Bool {
   members.size >= @size and variety_of(@answers, members) >= @variety
 }
@@ -33,8 +37,46 @@ pub spec fn variety_of(answers: [Text], members: [Size]) -> Int {
   variety_of(answers, earlier) + Int(is_new)
 }
 
-spec fn is_given(answer: Text, answers: [Text], members: [Size]) -> Bool {
+pub spec fn is_given(answer: Text, answers: [Text], members: [Size]) -> Bool {
   any member in members { member < answers.size and answers[member] == answer }
+}
+
+// Lists what `variety_of` counts.
+pub spec fn answers_given(answers: [Text], members: [Size]) -> [Text] {
+  claim result.size == variety_of(answers, members) and has_no_repeats(result)
+  claim every answer: Text { result.has(answer) == is_given(answer, answers, members) }
+
+  last = members.last() else return []
+  earlier = answers_given(answers, members[..members.size - 1])
+  if last < answers.size and not earlier.has(answers[last]) {
+    earlier + [answers[last]]
+  } else {
+    earlier
+  }
+}
+
+pub spec fn has_no_repeats(texts: [Text]) -> Bool {
+  every j in 0..texts.size {
+    every i in 0..j { texts[i] != texts[j] }
+  }
+}
+
+pub proof fn part_is_no_larger(few: [Text], many: [Text]) {
+  require has_no_repeats(few), every text in few { many.has(text) }
+  claim few.size <= many.size
+
+  pigeonhole(few, text => text, many)
+}
+
+pub proof fn more_members_lose_no_variety(answers: [Text], few: [Size], many: [Size]) {
+  require every member in few { many.has(member) }
+  claim variety_of(answers, few) <= variety_of(answers, many)
+
+  prove every answer: Text {
+    if is_given(answer, answers, few) { is_given(answer, answers, many) }
+  }
+
+  part_is_no_larger(answers_given(answers, few), answers_given(answers, many))
 }
 
 // Says why these members can't be shown as a group, or returns none if they can.

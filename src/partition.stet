@@ -21,7 +21,7 @@ pub fn leaves(
   minimums: Minimums,
   search_limit: Size,
 ) -> List<Leaf> {
-  proved require minimums.are_met_by(members)
+  proved require minimums.are_met_by(members) and minimums.has_answers_of(members)
   claim every leaf in result { minimums.are_met_by(leaf.cell.members) }
   claim every leaf in result { leaf.cell.is_described(columns) }
   claim every j in 0..result.size {
@@ -38,6 +38,7 @@ pub fn leaves(
   var waiting: List<Cell> = [whole], done = List<Leaf>()
   while waiting.pop() is some(cell) {
     invariant every other in waiting { minimums.are_met_by(other.members) }
+    invariant every other in waiting { minimums.has_answers_of(other.members) }
     invariant every other in waiting { other.is_described(columns) }
     invariant every leaf in done { leaf.cell.is_described(columns) }
 
@@ -104,7 +105,7 @@ fn try_keys(
   minimums: Minimums,
   search_limit: Size,
 ) -> Outcome {
-  proved require cell.is_described(columns)
+  proved require cell.is_described(columns) and minimums.has_answers_of(cell.members)
   claim if result is :halved(first, second) {
     are_apart(first, second) and first.is_within(cell) and second.is_within(cell)
   }
@@ -146,6 +147,7 @@ fn sides(
   minimums: Minimums,
   search_limit: Size,
 ) -> (List<Size>, List<Size>) fails Obstacle {
+  proved require column.has_values_of(members) and minimums.has_answers_of(members)
   claim if succeeds { is_shared_out(members, result.0, result.1) }
   claim if succeeds { column.separates(result.0, result.1) }
 

@@ -1,0 +1,60 @@
+// What a cut is, and what each obstacle says about all the cuts of a group. Only claims use this
+// module, and it knows nothing of how a cut is found.
+import ./column { Column }
+import ./minimums { Minimums, Obstacle }
+
+// The first side has the members with a number up to this one, or with one of these categories.
+pub spec type Cut = up_to(Int) | among(List<Text>)
+
+pub spec fn Cut.puts_first(self, column: Column, member: Int) -> Bool {
+  match self {
+    :up_to(greatest) => column.value(member) is some(:number(number)) and number <= greatest
+    :among(chosen) => column.value(member) is some(:category(category)) and chosen.has(category)
+  }
+}
+
+pub spec fn Cut.side(self, is_first: Bool, column: Column, members: [Size]) -> [Size] {
+  opaque
+
+  members.filter(member => @puts_first(column, member) == is_first)
+}
+
+pub spec fn Cut.is_big_enough(self, column: Column, members: [Size], size: Int) -> Bool {
+  @side(true, column, members).size >= size and @side(false, column, members).size >= size
+}
+
+pub spec fn Cut.is_acceptable(self, column: Column, members: [Size], minimums: Minimums) -> Bool {
+  opaque
+
+  minimums.are_met_by(@side(true, column, members))
+    and minimums.are_met_by(@side(false, column, members))
+}
+
+pub spec fn Cut.imbalance(self, column: Column, members: [Size]) -> Int {
+  (@side(true, column, members).size - @side(false, column, members).size).abs()
+}
+
+pub spec fn has_one_value(column: Column, members: [Size]) -> Bool {
+  every a in members {
+    every b in members { column.value(a) == column.value(b) }
+  }
+}
+
+// No two of the first three are true of the same group.
+pub spec fn is_true(
+  obstacle: Obstacle,
+  column: Column,
+  members: [Size],
+  minimums: Minimums,
+) -> Bool {
+  opaque
+
+  match obstacle {
+    :one_value => has_one_value(column, members)
+    :too_small => not has_one_value(column, members)
+      and every cut: Cut { not cut.is_big_enough(column, members, minimums.size) }
+    :too_alike => (any cut: Cut { cut.is_big_enough(column, members, minimums.size) })
+      and every cut: Cut { not cut.is_acceptable(column, members, minimums) }
+    :gave_up => column is :categories(_)
+  }
+}
