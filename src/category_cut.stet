@@ -4,10 +4,18 @@
 // to the smaller side, which ends near the middle. If that isn't acceptable, the search backs up
 // and moves the smallest ones first. Finding an acceptable division is NP-hard in general, which is
 // why the search has a limit.
-import ./minimums { Minimum, Minimums, Obstacle }
+part proofs/piles
+
+import ./column { Column }
+import ./cut as cutting { Cut, has_one_value, is_true }
+import ./minimums {
+  Minimum, Minimums, Obstacle, answers_given, has_no_repeats, is_given, part_is_no_larger,
+  variety_of,
+}
 
 // The members that have one category. Its answers are sorted, and each is listed once.
-data Pile { category: Text, size: Size, answers: List<Text> }
+type Pile { category: Text, size: Size, answers: List<Text> }
+  claim has_no_repeats(@answers)
 
 // Returns the categories on the side that has the largest one.
 pub fn division(
@@ -16,7 +24,12 @@ pub fn division(
   minimums: Minimums,
   search_limit: Size,
 ) -> Set<Text> fails Obstacle {
+  spec column = Column.categories(categories)
+  proved require column.has_values_of(members) and minimums.has_answers_of(members)
+  claim (fails :one_value) == has_one_value(column, members)
+
   piles = piles_of(categories, members, minimums.answers)
+  proof cuts_go_by_piles(piles, column, categories, members, minimums)
   if piles.size < 2 { fail :one_value }
 
   // Size is tried alone first, to tell which minimum is in the way.
@@ -34,19 +47,39 @@ pub fn division(
 
 // Ties are broken by name, so that the order of the records doesn't matter.
 fn piles_of(categories: [Text], members: [Size], answers: [Text]) -> List<Pile> {
-  var piles = members.group_by(member => categories[member][..]).map((category, holders) => Pile {
+  proved require every member in members { member < categories.size and member < answers.size }
+  claim are_piles_of(result, categories, members, answers)
+
+  groups = members.group_by(member => categories[member][..])
+  prove every category, holders in groups {
+    holders == members.filter(member => categories[member][..] == category)
+  }
+
+  prove every category, holders in groups { holders == holders_of(category, categories, members) }
+  var piles = groups.map((category, holders) => Pile {
     category,
     size: holders.size,
     answers: different_answers(holders, answers),
   })
 
+  prove are_different(piles)
+  prove every pile in piles { pile.is_of(categories, members, answers) }
+  prove every member in members { is_piled(member, piles, categories) }
   piles.sort_by(pile => (-pile.size, pile.category[..]))
   piles
 }
 
 fn different_answers(members: [Size], answers: [Text]) -> List<Text> {
+  claim has_no_repeats(result)
+  claim every answer: Text { result.has(answer) == is_given(answer, answers, members) }
+
   var seen = Set<Text>()
-  for member in members { seen.add(answers[member]) }
+  for at, member in members {
+    invariant every answer: Text { seen.has(answer) == is_given(answer, answers, members[..at]) }
+
+    seen.add(answers[member])
+  }
+
   seen.keys().sorted()
 }
 

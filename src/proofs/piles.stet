@@ -1,0 +1,175 @@
+// Why a cut can be judged by its piles, without looking at the members.
+part of category_cut
+
+spec fn holders_of(category: Str, categories: [Text], members: [Size]) -> [Size] {
+  members.filter(member => member < categories.size and categories[member] == category)
+}
+
+spec fn Pile.is_of(self, categories: [Text], members: [Size], answers: [Text]) -> Bool {
+  holders = holders_of(@category, categories, members)
+  @size == holders.size
+    and @size > 0
+    and every answer: Text { @answers.has(answer) == is_given(answer, answers, holders) }
+}
+
+spec fn are_different(piles: [Pile]) -> Bool {
+  every j in 0..piles.size {
+    every i in 0..j { piles[i].category != piles[j].category }
+  }
+}
+
+spec fn is_piled(member: Size, piles: [Pile], categories: [Text]) -> Bool {
+  member < categories.size and any pile in piles { pile.category == categories[member] }
+}
+
+spec fn are_piles_of(piles: [Pile], categories: [Text], members: [Size], answers: [Text]) -> Bool {
+  opaque
+
+  are_different(piles)
+    and (every pile in piles { pile.is_of(categories, members, answers) })
+    and every member in members { is_piled(member, piles, categories) }
+}
+
+spec fn takes(cut: Cut, pile: Pile) -> Bool { cut is :among(chosen) and chosen.has(pile.category) }
+
+// The piles on one side of a cut.
+spec fn share(cut: Cut, is_first: Bool, piles: [Pile]) -> [Pile] {
+  piles.filter(pile => takes(cut, pile) == is_first)
+}
+
+spec fn headcount(piles: [Pile]) -> Int { piles.sum(pile => pile.size) }
+
+spec fn answers_in(piles: [Pile]) -> [Text] {
+  claim has_no_repeats(result)
+  claim every answer: Text {
+    result.has(answer) == any pile in piles { pile.answers.has(answer) }
+  }
+
+  pile = piles.first() else return []
+  pile.answers + answers_in(piles[1..]).filter(answer => not pile.answers.has(answer))
+}
+
+spec fn are_enough(piles: [Pile], size: Int, variety: Int) -> Bool {
+  headcount(piles) >= size and answers_in(piles).size >= variety
+}
+
+spec fn divides(cut: Cut, piles: [Pile], size: Int, variety: Int) -> Bool {
+  opaque
+
+  are_enough(share(cut, true, piles), size, variety)
+    and are_enough(share(cut, false, piles), size, variety)
+}
+
+proof fn cuts_go_by_piles(
+  piles: [Pile],
+  column: Column,
+  categories: [Text],
+  members: [Size],
+  minimums: Minimums,
+) {
+  require column is :categories(held) and held == categories
+  require are_piles_of(piles, categories, members, minimums.answers),
+    minimums.has_answers_of(members)
+  claim has_one_value(column, members) == (piles.size < 2) by {
+    prove every pile in piles {
+      holder = holders_of(pile.category, categories, members)[0]
+      members.has(holder) and column.value(holder) == :category(pile.category)
+    }
+
+    prove if piles.size >= 2 { piles[0].category != piles[1].category }
+  }
+
+  claim every cut: Cut {
+    cut.is_big_enough(column, members, minimums.size) == divides(cut, piles, minimums.size, 1)
+      and cut.is_acceptable(column, members, minimums)
+        == divides(cut, piles, minimums.size, minimums.variety)
+  } by {
+    share_matches_side(cut, true, piles, column, categories, members, minimums.answers)
+    share_matches_side(cut, false, piles, column, categories, members, minimums.answers)
+    somebody_gives_an_answer(minimums, cut.side(true, column, members))
+    somebody_gives_an_answer(minimums, cut.side(false, column, members))
+  }
+}
+
+proof fn somebody_gives_an_answer(minimums: Minimums, members: [Size]) {
+  require minimums.has_answers_of(members)
+  claim members.size == 0 or variety_of(minimums.answers, members) >= 1
+
+  if members.first() is some(member) {
+    prove answers_given(minimums.answers, members).has(minimums.answers[member])
+  }
+}
+
+proof fn share_matches_side(
+  cut: Cut,
+  is_first: Bool,
+  piles: [Pile],
+  column: Column,
+  categories: [Text],
+  members: [Size],
+  answers: [Text],
+) {
+  require column is :categories(held) and held == categories
+  require are_piles_of(piles, categories, members, answers)
+
+  spec taken = share(cut, is_first, piles)
+  spec side = cut.side(is_first, column, members)
+  claim headcount(taken) == side.size
+  claim answers_in(taken).size == variety_of(answers, side)
+
+  prove every member in members {
+    is_piled(member, taken, categories) == (cut.puts_first(column, member) == is_first)
+  }
+
+  prove are_different(taken)
+  prove every pile in taken { pile.is_of(categories, members, answers) }
+  prove side == members.filter(member => is_piled(member, taken, categories))
+  piles_add_up(taken, categories, members, answers)
+  piles_have_the_answers(taken, categories, members, answers)
+}
+
+proof fn piles_add_up(piles: [Pile], categories: [Text], members: [Size], answers: [Text]) {
+  require are_different(piles), every pile in piles { pile.is_of(categories, members, answers) }
+  claim headcount(piles) == members.count(member => is_piled(member, piles, categories))
+
+  if piles.last() is some(last) {
+    earlier = piles[..piles.size - 1]
+    piles_add_up(earlier, categories, members, answers)
+    prove every member in members {
+      Int(is_piled(member, piles, categories))
+        == Int(is_piled(member, earlier, categories))
+          + Int(member < categories.size and categories[member] == last.category)
+    }
+
+    prove members.count(member => is_piled(member, piles, categories))
+      == members.count(member => is_piled(member, earlier, categories))
+        + holders_of(last.category, categories, members).size
+  }
+}
+
+proof fn piles_have_the_answers(
+  piles: [Pile],
+  categories: [Text],
+  members: [Size],
+  answers: [Text],
+) {
+  require every pile in piles { pile.is_of(categories, members, answers) }
+
+  spec piled = members.filter(member => is_piled(member, piles, categories))
+  claim answers_in(piles).size == variety_of(answers, piled)
+
+  prove every pile in piles {
+    every member in holders_of(pile.category, categories, members) { piled.has(member) }
+  }
+
+  prove every member in piled {
+    any pile in piles { holders_of(pile.category, categories, members).has(member) }
+  }
+
+  prove every answer: Text {
+    answers_in(piles).has(answer) == is_given(answer, answers, piled)
+  }
+
+  part_is_no_larger(answers_in(piles), answers_given(answers, piled))
+  part_is_no_larger(answers_given(answers, piled), answers_in(piles))
+}
