@@ -4,7 +4,7 @@
 // to the smaller side, which ends near the middle. If that isn't acceptable, the search backs up
 // and moves the smallest ones first. Finding an acceptable division is NP-hard in general, which is
 // why the search has a limit.
-part proofs/piles
+part proofs/piles, proofs/deals, proofs/search
 
 import ./column { Column }
 import ./cut as cutting { Cut, has_one_value, is_true }
@@ -26,6 +26,12 @@ pub fn division(
 ) -> Set<Text> fails Obstacle {
   spec column = Column.categories(categories)
   proved require column.has_values_of(members) and minimums.has_answers_of(members)
+  claim if succeeds {
+    every cut: Cut {
+      if names(cut, result) { cut.is_acceptable(column, members, minimums) }
+    }
+  }
+
   claim (fails :one_value) == has_one_value(column, members)
 
   piles = piles_of(categories, members, minimums.answers)
@@ -39,6 +45,10 @@ pub fn division(
 
   var first = Set<Text>()
   for at, pile in piles {
+    invariant every place, other in piles {
+      first.has(other.category) == (place < at and goes_first[place])
+    }
+
     if goes_first[at] { first.add(pile.category) }
   }
 
@@ -48,7 +58,7 @@ pub fn division(
 // Ties are broken by name, so that the order of the records doesn't matter.
 fn piles_of(categories: [Text], members: [Size], answers: [Text]) -> List<Pile> {
   proved require every member in members { member < categories.size and member < answers.size }
-  claim are_piles_of(result, categories, members, answers)
+  claim are_piles_of(result, categories, members, answers) and are_different(result)
 
   groups = members.group_by(member => categories[member][..])
   prove every category, holders in groups {
@@ -96,9 +106,12 @@ fn has_answers_for_two(piles: [Pile], variety: Minimum) -> Bool {
 
 // What a side still lacks. It only remembers its answers while it needs more, so that sides with
 // the same prospects are equal, and the search can skip all but one of them.
-data Needs { members: Size, answers: Size, has: List<Text> = [] }
+type Needs { members: Size, answers: Size, has: List<Text> = [] }
+  claim has_no_repeats(@has)
 
 fn Needs.after(self, pile: Pile) -> Needs {
+  claim result.follow(self, pile)
+
   members = max(@members - pile.size, 0)
   if @answers == 0 { return Needs { members, answers: 0 } }
 
@@ -111,6 +124,8 @@ fn Needs.after(self, pile: Pile) -> Needs {
 data Stock { members: List<Size>, answers: List<Size>, last_pile_with: Map<Text, Size> }
 
 fn Stock.of(piles: [Pile]) -> Stock {
+  claim result.is_of(piles)
+
   var stock = Stock {
     members: List.filled(piles.size + 1, 0),
     answers: List.filled(piles.size + 1, 0),
@@ -118,7 +133,28 @@ fn Stock.of(piles: [Pile]) -> Stock {
   }
 
   for at, pile in reverse piles {
-    for answer in pile.answers { _ = stock.last_pile_with.get_or_insert(answer, at) }
+    invariant stock.members.size == piles.size + 1 and stock.answers.size == piles.size + 1
+    invariant are_last_piles(stock.last_pile_with, piles, at)
+    invariant every from in at..=piles.size { stock.members[from] == headcount(piles[from..]) }
+    invariant every from in at..=piles.size {
+      stock.answers[from] == answers_in(piles[from..]).size
+    }
+
+    spec later = stock.last_pile_with
+    for place, answer in pile.answers {
+      invariant every other: Text {
+        stock.last_pile_with.get(other)
+          == if not later.has(other) and pile.answers[..place].has(other) {
+            some(at)
+          } else {
+            later.get(other)
+          }
+      }
+
+      _ = stock.last_pile_with.get_or_insert(answer, at)
+    }
+
+    proof last_piles_count_the_answers(stock.last_pile_with, piles, at)
     stock.members[at] = stock.members[at + 1] + pile.size
     stock.answers[at] = stock.last_pile_with.size
   }
@@ -128,12 +164,16 @@ fn Stock.of(piles: [Pile]) -> Stock {
 
 // False if the rest of the piles can't make both sides acceptable. It's exact once all are dealt.
 fn Stock.may_finish(self, deal: Deal) -> Bool {
+  claim result == @covers(deal)
+
   deal.first.members <= @members[deal.dealt] - deal.second.members
     and deal.first.answers <= @answers_new_to(deal.first, deal.dealt)
     and deal.second.answers <= @answers_new_to(deal.second, deal.dealt)
 }
 
 fn Stock.answers_new_to(self, side: Needs, dealt: Size) -> Int {
+  claim dealt < @answers.size and result == @answers[dealt] - @count_left(side.has, dealt)
+
   @answers[dealt] - side.has.count(answer => @last_pile_with[answer] >= dealt)
 }
 
@@ -144,6 +184,9 @@ data Deal { dealt: Size, first: Needs, second: Needs }
 data Move { deal: Deal, lead: Int, went_first: Bool }
 
 fn Move.then(self, pile: Pile, goes_first: Bool) -> Move {
+  claim result.follows(@deal, pile)
+  claim result.went_first == goes_first and result.deal.dealt == @deal.dealt + 1
+
   Deal { dealt, first, second } = @deal
   if goes_first {
     deal = Deal { dealt: dealt + 1, first: first.after(pile), second }
@@ -158,6 +201,12 @@ fn Move.then(self, pile: Pile, goes_first: Bool) -> Move {
 // acceptable. It may try `search_limit` moves beyond the one that each pile takes.
 fn deal(piles: [Pile], size: Minimum, variety: Minimum, search_limit: Size) -> List<Bool>?
     fails Obstacle {
+  claim if succeeds and result is some(path) {
+    path.size == piles.size and every cut: Cut {
+      if agrees(cut, piles, path, piles.size) { divides(cut, piles, size, variety) }
+    }
+  }
+
   stock = Stock.of(piles)
   empty = Needs { members: size, answers: variety }
   start = Move { deal: Deal { dealt: 0, first: empty, second: empty }, lead: 0, went_first: true }
@@ -165,19 +214,41 @@ fn deal(piles: [Pile], size: Minimum, variety: Minimum, search_limit: Size) -> L
   // Swapping the sides changes nothing, so the largest pile is only tried on the first.
   var moves: List<Move> = [start.then(piles[0], true)]
   var tried = Set<Deal>(), goes_first = List<Bool>()
+  proof start_needs_a_division(start.deal, piles, size, variety)
+  proof move_keeps_prospects(start.deal, moves[0], piles)
   while moves.pop() is some(move) {
+    invariant every other in moves {
+      1 <= other.deal.dealt <= min(piles.size, goes_first.size + 1)
+    }
+
+    invariant every other in moves { other.branches_off(goes_first, start.deal, piles) }
+    invariant every j in 0..moves.size {
+      every i in 0..j { moves[i].deal.dealt <= moves[j].deal.dealt }
+    }
+
+    proof stock_judges_rightly(stock, move.deal, piles)
     if not stock.may_finish(move.deal) or not tried.add(move.deal) { continue }
     if tried.size - piles.size > search_limit { fail :gave_up }
 
+    spec was = goes_first
     goes_first.truncate(move.deal.dealt - 1)
     goes_first.push(move.went_first)
+    proof path_turns(move, was, goes_first, moves, start.deal, piles)
     pile = piles.get(move.deal.dealt) else return goes_first
 
     // The smaller side's move goes on top, and so is tried first.
     is_first_smaller = move.lead <= 0
     moves.push(move.then(pile, not is_first_smaller))
     moves.push(move.then(pile, is_first_smaller))
+    proof move_keeps_prospects(move.deal, moves[moves.size - 2], piles)
+    proof move_keeps_prospects(move.deal, moves[moves.size - 1], piles)
   }
 
   none
+}
+
+// The cut puts just these categories first.
+pub spec fn names(cut: Cut, categories: Set<Text>) -> Bool {
+  cut is :among(chosen)
+    and every category: Text { chosen.has(category) == categories.has(category) }
 }
