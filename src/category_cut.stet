@@ -33,6 +33,7 @@ pub fn division(
   }
 
   claim (fails :one_value) == has_one_value(column, members)
+  claim if fails obstacle { is_true(obstacle, column, members, minimums) }
 
   piles = piles_of(categories, members, minimums.answers)
   proof cuts_go_by_piles(piles, column, categories, members, minimums)
@@ -96,9 +97,32 @@ fn different_answers(members: [Size], answers: [Text]) -> List<Text> {
 // An answer can only count for both sides if it's in two piles. This spares the search its
 // commonest hopeless case, where a rare answer is all in one category.
 fn has_answers_for_two(piles: [Pile], variety: Minimum) -> Bool {
+  claim result or every cut: Cut {
+    answers_in(share(cut, true, piles)).size < variety
+      or answers_in(share(cut, false, piles)).size < variety
+  }
+
   var pile_counts = Map<Text, Int>()
-  for pile in piles {
-    for answer in pile.answers { pile_counts.increment(answer) }
+  for at, pile in piles {
+    invariant every answer: Text {
+      (pile_counts.get(answer) else 0) == count_with(answer, piles[..at])
+    }
+
+    for place, answer in pile.answers {
+      invariant every other: Text {
+        (pile_counts.get(other) else 0)
+          == count_with(other, piles[..at]) + Int(pile.answers[..place].has(other))
+      }
+
+      pile_counts.increment(answer)
+    }
+  }
+
+  prove every cut: Cut {
+    answers_in(share(cut, true, piles)).size + answers_in(share(cut, false, piles)).size
+      <= pile_counts.entry_list().sum(entry => min(entry.value, 2))
+  } by {
+    answers_count_twice_at_most(cut, piles, pile_counts)
   }
 
   pile_counts.values().sum(count => min(count, 2)) / 2 >= variety
@@ -201,6 +225,12 @@ fn Move.then(self, pile: Pile, goes_first: Bool) -> Move {
 // acceptable. It may try `search_limit` moves beyond the one that each pile takes.
 fn deal(piles: [Pile], size: Minimum, variety: Minimum, search_limit: Size) -> List<Bool>?
     fails Obstacle {
+  proved require are_different(piles)
+  claim if fails { fails :gave_up }
+  claim if succeeds {
+    (result is not none) == any cut: Cut { divides(cut, piles, size, variety) }
+  }
+
   claim if succeeds and result is some(path) {
     path.size == piles.size and every cut: Cut {
       if agrees(cut, piles, path, piles.size) { divides(cut, piles, size, variety) }
@@ -217,6 +247,7 @@ fn deal(piles: [Pile], size: Minimum, variety: Minimum, search_limit: Size) -> L
   proof start_needs_a_division(start.deal, piles, size, variety)
   proof move_keeps_prospects(start.deal, moves[0], piles)
   while moves.pop() is some(move) {
+    invariant nothing_is_missed(moves, tried, start.deal, piles)
     invariant every other in moves {
       1 <= other.deal.dealt <= min(piles.size, goes_first.size + 1)
     }
@@ -227,14 +258,25 @@ fn deal(piles: [Pile], size: Minimum, variety: Minimum, search_limit: Size) -> L
     }
 
     proof stock_judges_rightly(stock, move.deal, piles)
-    if not stock.may_finish(move.deal) or not tried.add(move.deal) { continue }
+    spec waiting = moves
+    spec tried_before = tried
+    prove nothing_is_missed(waiting + [move], tried, start.deal, piles)
+    if not stock.may_finish(move.deal) or not tried.add(move.deal) {
+      proof skipping_misses_nothing(moves, move, tried, start.deal, piles)
+      continue
+    }
+
     if tried.size - piles.size > search_limit { fail :gave_up }
 
     spec was = goes_first
     goes_first.truncate(move.deal.dealt - 1)
     goes_first.push(move.went_first)
     proof path_turns(move, was, goes_first, moves, start.deal, piles)
-    pile = piles.get(move.deal.dealt) else return goes_first
+    pile = piles.get(move.deal.dealt) else {
+      proof path_is_a_cut(piles, goes_first)
+      prove divides(:among(dealt_first(piles, goes_first)), piles, size, variety)
+      return goes_first
+    }
 
     // The smaller side's move goes on top, and so is tried first.
     is_first_smaller = move.lead <= 0
@@ -242,8 +284,19 @@ fn deal(piles: [Pile], size: Minimum, variety: Minimum, search_limit: Size) -> L
     moves.push(move.then(pile, is_first_smaller))
     proof move_keeps_prospects(move.deal, moves[moves.size - 2], piles)
     proof move_keeps_prospects(move.deal, moves[moves.size - 1], piles)
+    proof branching_misses_nothing(
+      waiting,
+      move,
+      moves[moves.size - 2],
+      moves[moves.size - 1],
+      tried_before,
+      tried,
+      start.deal,
+      piles,
+    )
   }
 
+  proof sides_can_be_swapped(piles, size, variety)
   none
 }
 

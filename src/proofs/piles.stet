@@ -173,3 +173,44 @@ proof fn piles_have_the_answers(
   part_is_no_larger(answers_in(piles), answers_given(answers, piled))
   part_is_no_larger(answers_given(answers, piled), answers_in(piles))
 }
+
+spec fn count_with(answer: Text, piles: [Pile]) -> Int {
+  piles.count(pile => pile.answers.has(answer))
+}
+
+proof fn answers_count_twice_at_most(cut: Cut, piles: [Pile], pile_counts: Map<Text, Int>) {
+  require every answer: Text {
+    (pile_counts.get(answer) else 0) == count_with(answer, piles)
+  }
+
+  spec first = answers_in(share(cut, true, piles))
+  spec second = answers_in(share(cut, false, piles))
+  spec entries = pile_counts.entry_list()
+  claim first.size + second.size <= entries.sum(entry => min(entry.value, 2))
+
+  prove every answer: Text {
+    Int(first.has(answer)) + Int(second.has(answer)) <= count_with(answer, piles)
+  } by {
+    prove count_with(answer, piles)
+      == count_with(answer, share(cut, true, piles)) + count_with(answer, share(cut, false, piles))
+  }
+
+  prove every entry in entries {
+    Int(first.has(entry.key)) + Int(second.has(entry.key)) <= min(entry.value, 2)
+  }
+
+  prove entries.count(entry => first.has(entry.key)) + entries.count(entry => second.has(entry.key))
+    <= entries.sum(entry => min(entry.value, 2))
+  each_has_an_entry(first, pile_counts)
+  each_has_an_entry(second, pile_counts)
+}
+
+proof fn each_has_an_entry(answers: [Text], pile_counts: Map<Text, Int>) {
+  require has_no_repeats(answers), every answer in answers { pile_counts.has(answer) }
+  claim answers.size <= pile_counts.entry_list().count(entry => answers.has(entry.key))
+
+  part_is_no_larger(
+    answers,
+    pile_counts.entry_list().filter(entry => answers.has(entry.key)).map(entry => entry.key),
+  )
+}

@@ -42,3 +42,118 @@ proof fn path_turns(
     }
   }
 }
+
+spec fn dealt_first(piles: [Pile], goes_first: [Bool]) -> [Text] {
+  claim every category: Text {
+    result.has(category) == any at in 0..min(piles.size, goes_first.size) {
+      goes_first[at] and piles[at].category == category
+    }
+  }
+
+  last = piles.last() else return []
+  earlier = dealt_first(piles[..piles.size - 1], goes_first)
+  if goes_first.get(piles.size - 1) == true { earlier + [last.category] } else { earlier }
+}
+
+proof fn path_is_a_cut(piles: [Pile], goes_first: [Bool]) {
+  require are_different(piles), goes_first.size == piles.size
+  claim agrees(:among(dealt_first(piles, goes_first)), piles, goes_first, piles.size)
+}
+
+// How many piles are dealt in the deepest of these moves that the cut finishes, or else 0.
+spec fn deepest(moves: [Move], cut: Cut, piles: [Pile]) -> Int {
+  claim result >= 0
+
+  last = moves.last() else return 0
+  earlier = deepest(moves[..moves.size - 1], cut, piles)
+  if last.deal.is_finished_by(cut, piles) { max(earlier, last.deal.dealt) } else { earlier }
+}
+
+proof fn deepest_after_push(moves: [Move], move: Move, cut: Cut, piles: [Pile]) {
+  spec reach = if move.deal.is_finished_by(cut, piles) { move.deal.dealt } else { 0 }
+  claim deepest(moves + [move], cut, piles) == max(deepest(moves, cut, piles), reach)
+}
+
+// Every acceptable cut finishes one of the waiting moves. If it also finishes a deal that has been
+// tried, it finishes a deeper move, which is why that deal needn't be tried again.
+spec fn nothing_is_missed(moves: [Move], tried: Set<Deal>, start: Deal, piles: [Pile]) -> Bool {
+  opaque
+
+  every cut: Cut {
+    depth = deepest(moves, cut, piles)
+    (if piles.first() is some(largest)
+        and takes(cut, largest)
+        and start.is_finished_by(cut, piles) {
+      depth > 0
+    })
+      and every deal: Deal {
+        if tried.has(deal) and deal.is_finished_by(cut, piles) { depth > deal.dealt }
+      }
+  }
+}
+
+proof fn skipping_misses_nothing(
+  moves: [Move],
+  move: Move,
+  tried: Set<Deal>,
+  start: Deal,
+  piles: [Pile],
+) {
+  require nothing_is_missed(moves + [move], tried, start, piles)
+  require tried.has(move.deal) or every cut: Cut { not move.deal.is_finished_by(cut, piles) }
+  claim nothing_is_missed(moves, tried, start, piles)
+
+  prove every cut: Cut {
+    deepest(moves + [move], cut, piles) == deepest(moves, cut, piles)
+  }
+}
+
+proof fn branching_misses_nothing(
+  moves: [Move],
+  move: Move,
+  one: Move,
+  other: Move,
+  tried_before: Set<Deal>,
+  tried: Set<Deal>,
+  start: Deal,
+  piles: [Pile],
+) {
+  require nothing_is_missed(moves + [move], tried_before, start, piles)
+  require every deal: Deal {
+    tried.has(deal) == (tried_before.has(deal) or deal == move.deal)
+  }
+
+  require move.deal.dealt < piles.size, one.went_first != other.went_first
+  require one.follows(move.deal, piles[move.deal.dealt]),
+    other.follows(move.deal, piles[move.deal.dealt])
+  claim nothing_is_missed(moves + [one] + [other], tried, start, piles)
+
+  move_keeps_prospects(move.deal, one, piles)
+  move_keeps_prospects(move.deal, other, piles)
+  prove every cut: Cut {
+    reach = if move.deal.is_finished_by(cut, piles) { move.deal.dealt + 1 } else { 0 }
+    deepest(moves + [one] + [other], cut, piles) >= max(deepest(moves + [move], cut, piles), reach)
+  } by {
+    deepest_after_push(moves, move, cut, piles)
+    deepest_after_push(moves, one, cut, piles)
+    deepest_after_push(moves + [one], other, cut, piles)
+  }
+}
+
+// This is why the largest pile is only tried on the first side.
+proof fn sides_can_be_swapped(piles: [Pile], size: Int, variety: Int) {
+  require piles.size > 0, are_different(piles)
+  require every cut: Cut {
+    not (takes(cut, piles[0]) and divides(cut, piles, size, variety))
+  }
+
+  claim every cut: Cut { not divides(cut, piles, size, variety) } by {
+    swapped = Cut.among(share(cut, false, piles).map(pile => pile.category))
+    prove every pile in piles { share(cut, false, piles).has(pile) != takes(cut, pile) }
+    prove every pile in share(cut, false, piles) { takes(swapped, pile) }
+    prove every pile in piles { takes(swapped, pile) != takes(cut, pile) }
+    prove share(swapped, true, piles) == share(cut, false, piles)
+    prove share(swapped, false, piles) == share(cut, true, piles)
+    prove divides(swapped, piles, size, variety) == divides(cut, piles, size, variety)
+  }
+}
