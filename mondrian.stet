@@ -4,6 +4,7 @@
 pub module
 
 import ./src/column { Column }
+import ./src/cut { is_true }
 import ./src/description as descriptions { Value, covers }
 import ./src/minimums as limits { Minimums, variety_of }
 import ./src/partition { Leaf }
@@ -70,6 +71,13 @@ pub fn split<Record>(
   claim if succeeds { none_fits_two(keys, result) }
   claim if succeeds { equals_stay_together(records, keys, result) }
 
+  // Every group has a true reason for each key.
+  claim if succeeds {
+    asked = minimums_for(records, min_size, variety)
+    values = keys.map(key => key.column(records))
+    every group in result { has_true_reasons(group, keys, values, asked) }
+  }
+
   minimums = minimums_for(records, min_size, variety)
   everyone = positions(records.size)
   if minimums.refusal(everyone) is some(refusal) { fail refusal }
@@ -114,6 +122,13 @@ fn positions(count: Size) -> List<Size> {
 
 // If variety isn't asked for, everyone gives the same answer, and one is enough.
 fn minimums_for<Record>(records: [Record], size: Minimum, variety: Variety<Record>?) -> Minimums {
+  claim result.size == size and result.answers.size == records.size
+  claim every members: List<Size> {
+    if result.has_answers_of(members) {
+      result.are_met_by(members) == is_acceptable(members, records, size, variety)
+    }
+  }
+
   match variety {
     some(asked) => Minimums {
       size,
@@ -194,6 +209,19 @@ spec fn equals_stay_together<Record>(
       }
     }
   }
+}
+
+spec fn has_true_reasons<Record>(
+  group: Group,
+  keys: [Key<Record>],
+  columns: [Column],
+  minimums: Minimums,
+) -> Bool {
+  group.reasons.size == keys.size
+    and columns.size == keys.size
+    and every at, reason in group.reasons {
+      reason.key == keys[at].name and is_true(reason.obstacle, columns[at], group.members, minimums)
+    }
 }
 
 // Equal records fit the same descriptions, and each record fits only its own group's.

@@ -58,3 +58,9 @@ pub spec fn is_true(
     :gave_up => column is :categories(_)
   }
 }
+
+pub proof fn Cut.sides_follow(self, column: Column, members: [Size], goes_first: fn(Size) -> Bool) {
+  require every member in members { @puts_first(column, member) == goes_first(member) }
+  claim @side(true, column, members) == members.filter(member => goes_first(member))
+  claim @side(false, column, members) == members.filter(member => not goes_first(member))
+}

@@ -1,6 +1,7 @@
 // Splits the records again and again, until no group has an acceptable cut.
 import ./category_cut
 import ./column { Column }
+import ./cut { Cut, is_true }
 import ./description { Extent, are_disjoint, is_inside }
 import ./minimums { Minimums, Obstacle }
 import ./ordered_cut
@@ -24,6 +25,10 @@ pub fn leaves(
   proved require minimums.are_met_by(members) and minimums.has_answers_of(members)
   claim every leaf in result { minimums.are_met_by(leaf.cell.members) }
   claim every leaf in result { leaf.cell.is_described(columns) }
+  claim every leaf in result {
+    are_true(leaf.obstacles, columns, leaf.cell.members, minimums)
+  }
+
   claim every j in 0..result.size {
     every i in 0..j { are_apart(result[i].cell, result[j].cell) }
   }
@@ -41,6 +46,9 @@ pub fn leaves(
     invariant every other in waiting { minimums.has_answers_of(other.members) }
     invariant every other in waiting { other.is_described(columns) }
     invariant every leaf in done { leaf.cell.is_described(columns) }
+    invariant every leaf in done {
+      are_true(leaf.obstacles, columns, leaf.cell.members, minimums)
+    }
 
     // All the cells are apart from each other, since a cut's sides are apart and lie within the
     // cell that they replace.
@@ -83,6 +91,8 @@ fn Cell.of(columns: [Column], take members: List<Size>) -> Cell {
 // Keys have different units, so a key's width is the share of the whole's that the cell spans.
 // Keys that are as wide stay in the caller's order.
 fn widest_first(cell: Cell, whole: Cell) -> List<Size> {
+  claim are_all_keys(result, cell.extents.size)
+
   keys = List.filled_by(cell.extents.size, key => Size(key))
   keys.sorted_by(key => {
     whole_span = span(whole.extents[key])
@@ -106,6 +116,8 @@ fn try_keys(
   search_limit: Size,
 ) -> Outcome {
   proved require cell.is_described(columns) and minimums.has_answers_of(cell.members)
+  proved require are_all_keys(keys, columns.size)
+  claim if result is :stuck(obstacles) { are_true(obstacles, columns, cell.members, minimums) }
   claim if result is :halved(first, second) {
     are_apart(first, second) and first.is_within(cell) and second.is_within(cell)
   }
@@ -123,7 +135,12 @@ fn try_keys(
   }
 
   var obstacles = List.filled(columns.size, Obstacle.one_value)
-  for key in keys {
+  for at, key in keys {
+    invariant obstacles.size == columns.size
+    invariant every tried in keys[..at] {
+      is_true(obstacles[tried], columns[tried], cell.members, minimums)
+    }
+
     (first, second) = sides(columns[key], cell.members, minimums, search_limit) catch obstacle {
       obstacles[key] = obstacle
       continue
@@ -150,14 +167,32 @@ fn sides(
   proved require column.has_values_of(members) and minimums.has_answers_of(members)
   claim if succeeds { is_shared_out(members, result.0, result.1) }
   claim if succeeds { column.separates(result.0, result.1) }
+  claim if succeeds {
+    minimums.are_met_by(result.0) and minimums.are_met_by(result.1)
+  }
+
+  claim if fails obstacle { is_true(obstacle, column, members, minimums) }
 
   match column {
     :numbers(numbers) => {
       threshold = ordered_cut.threshold(numbers, members, minimums)
+      proof Cut.up_to(threshold).sides_follow(
+        column,
+        members,
+        member => member < numbers.size and numbers[member] <= threshold,
+      )
       separate(members, member => numbers[member] <= threshold)
     }
     :categories(categories) => {
       first = category_cut.division(categories, members, minimums, search_limit)
+      spec cut = Cut.among(first.keys())
+      prove category_cut.names(cut, first)
+      prove cut.is_acceptable(column, members, minimums)
+      proof cut.sides_follow(
+        column,
+        members,
+        member => member < categories.size and first.has(categories[member]),
+      )
       separate(members, member => first.has(categories[member]))
     }
   }
@@ -165,6 +200,20 @@ fn sides(
 
 inline fn separate(members: [Size], goes_first: fn(Size) -> Bool) -> (List<Size>, List<Size>) {
   (members.filter(member => goes_first(member)), members.filter(member => not goes_first(member)))
+}
+
+spec fn are_all_keys(keys: [Size], key_count: Int) -> Bool {
+  every key: Size { keys.has(key) == (key < key_count) }
+}
+
+pub spec fn are_true(
+  obstacles: [Obstacle],
+  columns: [Column],
+  members: [Size],
+  minimums: Minimums,
+) -> Bool {
+  obstacles.size == columns.size
+    and every key, column in columns { is_true(obstacles[key], column, members, minimums) }
 }
 
 spec fn is_shared_out(members: [Size], first: [Size], second: [Size]) -> Bool {
