@@ -61,6 +61,7 @@ pub fn split<Record>(
   variety: Variety<Record>? = none,
   search_limit: Size = default_search_limit,
 ) -> List<Group> fails Refusal {
+  claim terminates
   claim succeeds == is_acceptable(positions(records.size), records, min_size, variety)
   claim if succeeds {
     every group in result { is_acceptable(group.members, records, min_size, variety) }

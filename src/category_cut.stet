@@ -247,6 +247,8 @@ fn deal(piles: [Pile], size: Minimum, variety: Minimum, search_limit: Size) -> L
   proof start_needs_a_division(start.deal, piles, size, variety)
   proof move_keeps_prospects(start.deal, moves[0], piles)
   while moves.pop() is some(move) {
+    decreases (search_limit + piles.size - tried.size, moves.size)
+    invariant tried.size <= search_limit + piles.size
     invariant nothing_is_missed(moves, tried, start.deal, piles)
     invariant every other in moves {
       1 <= other.deal.dealt <= min(piles.size, goes_first.size + 1)

@@ -61,6 +61,7 @@ pub spec fn is_true(
 
 pub proof fn Cut.sides_follow(self, column: Column, members: [Size], goes_first: fn(Size) -> Bool) {
   require every member in members { @puts_first(column, member) == goes_first(member) }
+  claim @side(true, column, members).size + @side(false, column, members).size == members.size
   claim @side(true, column, members) == members.filter(member => goes_first(member))
   claim @side(false, column, members) == members.filter(member => not goes_first(member))
 }

@@ -1,4 +1,6 @@
 // Splits the records again and again, until no group has an acceptable cut.
+part proofs/cells
+
 import ./category_cut
 import ./column { Column }
 import ./cut { Cut, is_true }
@@ -42,6 +44,9 @@ pub fn leaves(
   // Lopsided cuts can nest deeply, so the cells wait in a list and not on the stack.
   var waiting: List<Cell> = [whole], done = List<Leaf>()
   while waiting.pop() is some(cell) {
+    // A cell of n members leads to at most 2n - 1 cells, counting itself.
+    decreases waiting.sum(other => 2 * other.members.size - 1)
+
     invariant every other in waiting { minimums.are_met_by(other.members) }
     invariant every other in waiting { minimums.has_answers_of(other.members) }
     invariant every other in waiting { other.is_described(columns) }
@@ -132,6 +137,7 @@ fn try_keys(
 
   claim if result is :halved(first, second) {
     is_shared_out(cell.members, first.members, second.members)
+      and first.members.size + second.members.size == cell.members.size
   }
 
   var obstacles = List.filled(columns.size, Obstacle.one_value)
@@ -151,7 +157,11 @@ fn try_keys(
       panic("a cut was chosen whose sides aren't acceptable")
     }
 
-    return :halved(Cell.of(columns, first), Cell.of(columns, second))
+    (first_cell, second_cell) = (Cell.of(columns, first), Cell.of(columns, second))
+    proof fewer_members_lie_within(first_cell, cell, columns)
+    proof fewer_members_lie_within(second_cell, cell, columns)
+    proof separate_cells_are_apart(first_cell, second_cell, columns, key)
+    return :halved(first_cell, second_cell)
   }
 
   :stuck(obstacles)
@@ -166,6 +176,7 @@ fn sides(
 ) -> (List<Size>, List<Size>) fails Obstacle {
   proved require column.has_values_of(members) and minimums.has_answers_of(members)
   claim if succeeds { is_shared_out(members, result.0, result.1) }
+  claim if succeeds { result.0.size + result.1.size == members.size }
   claim if succeeds { column.separates(result.0, result.1) }
   claim if succeeds {
     minimums.are_met_by(result.0) and minimums.are_met_by(result.1)
