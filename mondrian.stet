@@ -62,6 +62,7 @@ pub fn split<Record>(
   search_limit: Size = default_search_limit,
 ) -> List<Group> fails Refusal {
   claim terminates
+  claim never panics
   claim succeeds == is_acceptable(positions(records.size), records, min_size, variety)
   claim if succeeds {
     every group in result { is_acceptable(group.members, records, min_size, variety) }
@@ -141,6 +142,9 @@ fn minimums_for<Record>(records: [Record], size: Minimum, variety: Variety<Recor
 }
 
 fn group_of<Record>(leaf: Leaf, keys: [Key<Record>]) -> Group {
+  proved require leaf.cell.extents.size == keys.size and leaf.obstacles.size == keys.size
+  claim never panics
+
   terms =
     List.filled_by(keys.size, at => Term { key: keys[at].name, extent: leaf.cell.extents[at] })
   reasons =

@@ -26,6 +26,8 @@ pub fn division(
 ) -> Set<Text> fails Obstacle {
   spec column = Column.categories(categories)
   proved require column.has_values_of(members) and minimums.has_answers_of(members)
+  proved require minimums.are_met_by(members)
+  claim never panics
   claim if succeeds {
     every cut: Cut {
       if names(cut, result) { cut.is_acceptable(column, members, minimums) }
@@ -148,6 +150,8 @@ fn Needs.after(self, pile: Pile) -> Needs {
 data Stock { members: List<Size>, answers: List<Size>, last_pile_with: Map<Text, Size> }
 
 fn Stock.of(piles: [Pile]) -> Stock {
+  proved require headcount(piles) <= 1 << 56
+  claim never panics
   claim result.is_of(piles)
 
   var stock = Stock {
@@ -179,6 +183,7 @@ fn Stock.of(piles: [Pile]) -> Stock {
     }
 
     proof last_piles_count_the_answers(stock.last_pile_with, piles, at)
+    prove headcount(piles[at + 1..]) + pile.size <= headcount(piles)
     stock.members[at] = stock.members[at + 1] + pile.size
     stock.answers[at] = stock.last_pile_with.size
   }
@@ -188,6 +193,8 @@ fn Stock.of(piles: [Pile]) -> Stock {
 
 // False if the rest of the piles can't make both sides acceptable. It's exact once all are dealt.
 fn Stock.may_finish(self, deal: Deal) -> Bool {
+  proved require @knows(deal.first, deal.dealt) and @knows(deal.second, deal.dealt)
+  claim never panics
   claim result == @covers(deal)
 
   deal.first.members <= @members[deal.dealt] - deal.second.members
@@ -208,6 +215,9 @@ data Deal { dealt: Size, first: Needs, second: Needs }
 data Move { deal: Deal, lead: Int, went_first: Bool }
 
 fn Move.then(self, pile: Pile, goes_first: Bool) -> Move {
+  proved require @lead.abs() <= 1 << 56 and @deal.dealt < 1 << 56
+  claim never panics
+  claim (result.lead - @lead).abs() == pile.size
   claim result.follows(@deal, pile)
   claim result.went_first == goes_first and result.deal.dealt == @deal.dealt + 1
 
@@ -225,7 +235,9 @@ fn Move.then(self, pile: Pile, goes_first: Bool) -> Move {
 // acceptable. It may try `search_limit` moves beyond the one that each pile takes.
 fn deal(piles: [Pile], size: Minimum, variety: Minimum, search_limit: Size) -> List<Bool>?
     fails Obstacle {
-  proved require are_different(piles)
+  proved require are_different(piles) and piles.size > 0
+  proved require max(size, variety) <= headcount(piles) <= 1 << 56
+  claim never panics
   claim if fails { fails :gave_up }
   claim if succeeds {
     (result is not none) == any cut: Cut { divides(cut, piles, size, variety) }
@@ -246,9 +258,11 @@ fn deal(piles: [Pile], size: Minimum, variety: Minimum, search_limit: Size) -> L
   var tried = Set<Deal>(), goes_first = List<Bool>()
   proof start_needs_a_division(start.deal, piles, size, variety)
   proof move_keeps_prospects(start.deal, moves[0], piles)
+  proof move_stays_in_bounds(start, moves[0], stock, piles)
   while moves.pop() is some(move) {
     decreases (search_limit + piles.size - tried.size, moves.size)
     invariant tried.size <= search_limit + piles.size
+    invariant every other in moves { other.is_in_bounds(stock, piles) }
     invariant nothing_is_missed(moves, tried, start.deal, piles)
     invariant every other in moves {
       1 <= other.deal.dealt <= min(piles.size, goes_first.size + 1)
@@ -260,9 +274,8 @@ fn deal(piles: [Pile], size: Minimum, variety: Minimum, search_limit: Size) -> L
     }
 
     proof stock_judges_rightly(stock, move.deal, piles)
-    spec waiting = moves
     spec tried_before = tried
-    prove nothing_is_missed(waiting + [move], tried, start.deal, piles)
+    prove nothing_is_missed(moves + [move], tried, start.deal, piles)
     if not stock.may_finish(move.deal) or not tried.add(move.deal) {
       proof skipping_misses_nothing(moves, move, tried, start.deal, piles)
       continue
@@ -282,20 +295,18 @@ fn deal(piles: [Pile], size: Minimum, variety: Minimum, search_limit: Size) -> L
 
     // The smaller side's move goes on top, and so is tried first.
     is_first_smaller = move.lead <= 0
-    moves.push(move.then(pile, not is_first_smaller))
-    moves.push(move.then(pile, is_first_smaller))
-    proof move_keeps_prospects(move.deal, moves[moves.size - 2], piles)
-    proof move_keeps_prospects(move.deal, moves[moves.size - 1], piles)
+    prove headcount(piles[..move.deal.dealt]) <= headcount(piles)
+    (to_larger, to_smaller) =
+      (move.then(pile, not is_first_smaller), move.then(pile, is_first_smaller))
+    proof move_stays_in_bounds(move, to_larger, stock, piles)
+    proof move_stays_in_bounds(move, to_smaller, stock, piles)
+    proof move_keeps_prospects(move.deal, to_larger, piles)
+    proof move_keeps_prospects(move.deal, to_smaller, piles)
     proof branching_misses_nothing(
-      waiting,
-      move,
-      moves[moves.size - 2],
-      moves[moves.size - 1],
-      tried_before,
-      tried,
-      start.deal,
-      piles,
+      moves, move, to_larger, to_smaller, tried_before, tried, start.deal, piles,
     )
+    moves.push(to_larger)
+    moves.push(to_smaller)
   }
 
   proof sides_can_be_swapped(piles, size, variety)

@@ -6,6 +6,8 @@ pub type Column = numbers(List<Int>) | categories(List<Text>)
 // Returns the narrowest extent that has the values of all these members.
 pub fn Column.extent(self, members: [Size]) -> Extent {
   require not members.is_empty()
+  proved require @has_values_of(members)
+  claim never panics
   claim @is_spanned_by(result, members)
 
   match self {

@@ -81,6 +81,8 @@ pub proof fn more_members_lose_no_variety(answers: [Text], few: [Size], many: [S
 
 // Says why these members can't be shown as a group, or returns none if they can.
 pub fn Minimums.refusal(self, members: [Size]) -> Refusal? {
+  proved require @has_answers_of(members)
+  claim never panics
   claim (result is none) == @are_met_by(members)
 
   if members.size < @size {

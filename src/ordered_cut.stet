@@ -10,6 +10,7 @@ import ./minimums { Minimums, Obstacle, is_given, more_members_lose_no_variety, 
 pub fn threshold(numbers: [Int], members: [Size], minimums: Minimums) -> Int fails Obstacle {
   spec column = Column.numbers(numbers)
   proved require column.has_values_of(members) and minimums.has_answers_of(members)
+  claim never panics
   claim if succeeds { Cut.up_to(result).is_acceptable(column, members, minimums) }
   claim if succeeds {
     every other: Cut {

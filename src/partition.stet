@@ -25,6 +25,8 @@ pub fn leaves(
   search_limit: Size,
 ) -> List<Leaf> {
   proved require minimums.are_met_by(members) and minimums.has_answers_of(members)
+  proved require every column in columns { column.has_values_of(members) }
+  claim never panics
   claim every leaf in result { minimums.are_met_by(leaf.cell.members) }
   claim every leaf in result { leaf.cell.is_described(columns) }
   claim every leaf in result {
@@ -88,6 +90,8 @@ pub fn leaves(
 }
 
 fn Cell.of(columns: [Column], take members: List<Size>) -> Cell {
+  proved require members.size > 0 and every column in columns { column.has_values_of(members) }
+  claim never panics
   claim result.members == old members and result.is_described(columns)
 
   Cell { extents: columns.map(column => column.extent(members)), members }
@@ -121,7 +125,8 @@ fn try_keys(
   search_limit: Size,
 ) -> Outcome {
   proved require cell.is_described(columns) and minimums.has_answers_of(cell.members)
-  proved require are_all_keys(keys, columns.size)
+  proved require are_all_keys(keys, columns.size) and minimums.are_met_by(cell.members)
+  claim never panics
   claim if result is :stuck(obstacles) { are_true(obstacles, columns, cell.members, minimums) }
   claim if result is :halved(first, second) {
     are_apart(first, second) and first.is_within(cell) and second.is_within(cell)
@@ -152,7 +157,8 @@ fn try_keys(
       continue
     }
 
-    // A mistake in choosing the cut must never show a group that's too small.
+    // It's proved that this never happens. It's still checked, since a changed copy may be run
+    // without its proofs, and must never show a group that's too small.
     if minimums.refusal(first) is not none or minimums.refusal(second) is not none {
       panic("a cut was chosen whose sides aren't acceptable")
     }
@@ -175,6 +181,8 @@ fn sides(
   search_limit: Size,
 ) -> (List<Size>, List<Size>) fails Obstacle {
   proved require column.has_values_of(members) and minimums.has_answers_of(members)
+  proved require minimums.are_met_by(members)
+  claim never panics
   claim if succeeds { is_shared_out(members, result.0, result.1) }
   claim if succeeds { result.0.size + result.1.size == members.size }
   claim if succeeds { column.separates(result.0, result.1) }

@@ -168,3 +168,29 @@ proof fn stock_judges_rightly(stock: Stock, deal: Deal, piles: [Pile]) {
     if deal.dealt == piles.size and stock.covers(deal) { deal.is_finished_by(cut, piles) }
   }
 }
+
+spec fn Stock.knows(self, side: Needs, dealt: Int) -> Bool {
+  dealt < min(@members.size, @answers.size)
+    and every answer in side.has { @last_pile_with.has(answer) }
+}
+
+// The move's lead can't overflow, and its answers can be looked up.
+spec fn Move.is_in_bounds(self, stock: Stock, piles: [Pile]) -> Bool {
+  @deal.dealt <= piles.size
+    and @lead.abs() <= headcount(piles[..@deal.dealt])
+    and stock.knows(@deal.first, @deal.dealt)
+    and stock.knows(@deal.second, @deal.dealt)
+}
+
+proof fn move_stays_in_bounds(earlier: Move, move: Move, stock: Stock, piles: [Pile]) {
+  require stock.is_of(piles), earlier.is_in_bounds(stock, piles), earlier.deal.dealt < piles.size
+
+  spec pile = piles[earlier.deal.dealt]
+
+  require move.follows(earlier.deal, pile), (move.lead - earlier.lead).abs() == pile.size
+
+  claim move.is_in_bounds(stock, piles)
+
+  prove headcount(piles[..move.deal.dealt]) == headcount(piles[..earlier.deal.dealt]) + pile.size
+  prove every answer in pile.answers { stock.last_pile_with.has(answer) }
+}

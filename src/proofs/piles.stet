@@ -70,6 +70,10 @@ proof fn cuts_go_by_piles(
   require column is :categories(held) and held == categories
   require are_piles_of(piles, categories, members, minimums.answers),
     minimums.has_answers_of(members)
+  claim headcount(piles) == members.size by {
+    piles_add_up(piles, categories, members, minimums.answers)
+  }
+
   claim has_one_value(column, members) == (piles.size < 2) by {
     prove every pile in piles {
       holder = holders_of(pile.category, categories, members)[0]
