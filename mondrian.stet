@@ -80,6 +80,12 @@ pub fn split<Record>(
     every group in result { has_true_reasons(group, keys, values, asked) }
   }
 
+  // The default limit is enough for any group of up to 14 categories.
+  claim if succeeds and search_limit >= default_search_limit {
+    values = keys.map(key => key.column(records))
+    every group in result { only_gives_up_beyond(14, group, values) }
+  }
+
   minimums = minimums_for(records, min_size, variety)
   everyone = positions(records.size)
   if minimums.refusal(everyone) is some(refusal) { fail refusal }
@@ -227,6 +233,15 @@ spec fn has_true_reasons<Record>(
     and every at, reason in group.reasons {
       reason.key == keys[at].name and is_true(reason.obstacle, columns[at], group.members, minimums)
     }
+}
+
+spec fn only_gives_up_beyond(category_count: Int, group: Group, columns: [Column]) -> Bool {
+  every at, reason in group.reasons {
+    if reason.obstacle is :gave_up {
+      columns.get(at) is some(:categories(categories))
+        and variety_of(categories, group.members) > category_count
+    }
+  }
 }
 
 // Equal records fit the same descriptions, and each record fits only its own group's.

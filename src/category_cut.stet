@@ -7,7 +7,7 @@
 part proofs/piles, proofs/deals, proofs/search
 
 import ./column { Column }
-import ./cut as cutting { Cut, has_one_value, is_true }
+import ./cut as cutting { Cut, has_one_value, is_true, may_outlast }
 import ./minimums {
   Minimum, Minimums, Obstacle, answers_given, has_no_repeats, is_given, part_is_no_larger,
   variety_of,
@@ -34,11 +34,13 @@ pub fn division(
     }
   }
 
+  claim if fails :gave_up { may_outlast(search_limit, column, members) }
   claim (fails :one_value) == has_one_value(column, members)
   claim if fails obstacle { is_true(obstacle, column, members, minimums) }
 
   piles = piles_of(categories, members, minimums.answers)
   proof cuts_go_by_piles(piles, column, categories, members, minimums)
+  proof each_category_has_a_pile(piles, categories, members, minimums.answers)
   if piles.size < 2 { fail :one_value }
 
   // Size is tried alone first, to tell which minimum is in the way.
@@ -238,7 +240,10 @@ fn deal(piles: [Pile], size: Minimum, variety: Minimum, search_limit: Size) -> L
   proved require are_different(piles) and piles.size > 0
   proved require max(size, variety) <= headcount(piles) <= 1 << 56
   claim never panics
-  claim if fails { fails :gave_up }
+  claim if fails {
+    fails :gave_up and most_deals(piles.size - 1) >= piles.size + search_limit
+  }
+
   claim if succeeds {
     (result is not none) == any cut: Cut { divides(cut, piles, size, variety) }
   }
@@ -263,6 +268,8 @@ fn deal(piles: [Pile], size: Minimum, variety: Minimum, search_limit: Size) -> L
     decreases (search_limit + piles.size - tried.size, moves.size)
     invariant tried.size <= search_limit + piles.size
     invariant every other in moves { other.is_in_bounds(stock, piles) }
+    invariant tried.size + moves.sum(other => most_deals(piles.size - other.deal.dealt))
+      <= most_deals(piles.size - 1)
     invariant nothing_is_missed(moves, tried, start.deal, piles)
     invariant every other in moves {
       1 <= other.deal.dealt <= min(piles.size, goes_first.size + 1)

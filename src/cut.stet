@@ -1,7 +1,7 @@
 // What a cut is, and what each obstacle says about all the cuts of a group. Only claims use this
 // module, and it knows nothing of how a cut is found.
 import ./column { Column }
-import ./minimums { Minimums, Obstacle }
+import ./minimums { Minimums, Obstacle, variety_of }
 
 // The first side has the members with a number up to this one, or with one of these categories.
 pub spec type Cut = up_to(Int) | among(List<Text>)
@@ -64,4 +64,13 @@ pub proof fn Cut.sides_follow(self, column: Column, members: [Size], goes_first:
   claim @side(true, column, members).size + @side(false, column, members).size == members.size
   claim @side(true, column, members) == members.filter(member => goes_first(member))
   claim @side(false, column, members) == members.filter(member => not goes_first(member))
+}
+
+// The members' categories have so many divisions that a search might not get through them.
+pub spec fn may_outlast(search_limit: Int, column: Column, members: [Size]) -> Bool {
+  opaque
+
+  :categories(categories) = column else return false
+  count = variety_of(categories, members)
+  count > 0 and (1 << (count - 1)) > count + search_limit
 }

@@ -3,7 +3,7 @@ part proofs/cells
 
 import ./category_cut
 import ./column { Column }
-import ./cut { Cut, is_true }
+import ./cut { Cut, is_true, may_outlast }
 import ./description { Extent, are_disjoint, is_inside }
 import ./minimums { Minimums, Obstacle }
 import ./ordered_cut
@@ -30,7 +30,7 @@ pub fn leaves(
   claim every leaf in result { minimums.are_met_by(leaf.cell.members) }
   claim every leaf in result { leaf.cell.is_described(columns) }
   claim every leaf in result {
-    are_true(leaf.obstacles, columns, leaf.cell.members, minimums)
+    are_true(leaf.obstacles, columns, leaf.cell.members, minimums, search_limit)
   }
 
   claim every j in 0..result.size {
@@ -54,7 +54,7 @@ pub fn leaves(
     invariant every other in waiting { other.is_described(columns) }
     invariant every leaf in done { leaf.cell.is_described(columns) }
     invariant every leaf in done {
-      are_true(leaf.obstacles, columns, leaf.cell.members, minimums)
+      are_true(leaf.obstacles, columns, leaf.cell.members, minimums, search_limit)
     }
 
     // All the cells are apart from each other, since a cut's sides are apart and lie within the
@@ -127,7 +127,10 @@ fn try_keys(
   proved require cell.is_described(columns) and minimums.has_answers_of(cell.members)
   proved require are_all_keys(keys, columns.size) and minimums.are_met_by(cell.members)
   claim never panics
-  claim if result is :stuck(obstacles) { are_true(obstacles, columns, cell.members, minimums) }
+  claim if result is :stuck(obstacles) {
+    are_true(obstacles, columns, cell.members, minimums, search_limit)
+  }
+
   claim if result is :halved(first, second) {
     are_apart(first, second) and first.is_within(cell) and second.is_within(cell)
   }
@@ -150,6 +153,9 @@ fn try_keys(
     invariant obstacles.size == columns.size
     invariant every tried in keys[..at] {
       is_true(obstacles[tried], columns[tried], cell.members, minimums)
+        and if obstacles[tried] is :gave_up {
+          may_outlast(search_limit, columns[tried], cell.members)
+        }
     }
 
     (first, second) = sides(columns[key], cell.members, minimums, search_limit) catch obstacle {
@@ -190,6 +196,7 @@ fn sides(
     minimums.are_met_by(result.0) and minimums.are_met_by(result.1)
   }
 
+  claim if fails :gave_up { may_outlast(search_limit, column, members) }
   claim if fails obstacle { is_true(obstacle, column, members, minimums) }
 
   match column {
@@ -230,9 +237,12 @@ pub spec fn are_true(
   columns: [Column],
   members: [Size],
   minimums: Minimums,
+  search_limit: Int,
 ) -> Bool {
-  obstacles.size == columns.size
-    and every key, column in columns { is_true(obstacles[key], column, members, minimums) }
+  obstacles.size == columns.size and every key, column in columns {
+    is_true(obstacles[key], column, members, minimums)
+      and if obstacles[key] is :gave_up { may_outlast(search_limit, column, members) }
+  }
 }
 
 spec fn is_shared_out(members: [Size], first: [Size], second: [Size]) -> Bool {

@@ -218,3 +218,23 @@ proof fn each_has_an_entry(answers: [Text], pile_counts: Map<Text, Int>) {
     pile_counts.entry_list().filter(entry => answers.has(entry.key)).map(entry => entry.key),
   )
 }
+
+proof fn each_category_has_a_pile(
+  piles: [Pile],
+  categories: [Text],
+  members: [Size],
+  answers: [Text],
+) {
+  require are_piles_of(piles, categories, members, answers)
+  claim piles.size == variety_of(categories, members)
+
+  prove every pile in piles {
+    holder = holders_of(pile.category, categories, members)[0]
+    members.has(holder) and is_given(pile.category, categories, members)
+  }
+
+  piled = piles.map(pile => pile.category)
+  prove every pile in piles { piled.has(pile.category) }
+  part_is_no_larger(piled, answers_given(categories, members))
+  part_is_no_larger(answers_given(categories, members), piled)
+}

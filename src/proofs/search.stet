@@ -157,3 +157,10 @@ proof fn sides_can_be_swapped(piles: [Pile], size: Int, variety: Int) {
     prove divides(swapped, piles, size, variety) == divides(cut, piles, size, variety)
   }
 }
+
+// The most unfinished deals that a move can lead to, counting its own, with this many piles left.
+spec fn most_deals(piles_left: Int) -> Int {
+  claim result >= 0 and if piles_left >= 0 { result + 1 == 1 << piles_left }
+
+  if piles_left <= 0 { 0 } else { 1 + 2 * most_deals(piles_left - 1) }
+}
