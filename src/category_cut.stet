@@ -163,7 +163,6 @@ fn Stock.of(piles: [Pile]) -> Stock {
   }
 
   for at, pile in reverse piles {
-    invariant stock.members.size == piles.size + 1 and stock.answers.size == piles.size + 1
     invariant are_last_piles(stock.last_pile_with, piles, at)
     invariant every from in at..=piles.size { stock.members[from] == headcount(piles[from..]) }
     invariant every from in at..=piles.size {

@@ -72,10 +72,6 @@ pub proof fn more_members_lose_no_variety(answers: [Text], few: [Size], many: [S
   require every member in few { many.has(member) }
   claim variety_of(answers, few) <= variety_of(answers, many)
 
-  prove every answer: Text {
-    if is_given(answer, answers, few) { is_given(answer, answers, many) }
-  }
-
   part_is_no_larger(answers_given(answers, few), answers_given(answers, many))
 }
 

@@ -5,19 +5,10 @@ proof fn fewer_members_lie_within(inner: Cell, outer: Cell, columns: [Column]) {
   require inner.is_described(columns), outer.is_described(columns)
   require every member in inner.members { outer.members.has(member) }
   claim inner.is_within(outer)
-
-  prove every key, column in columns { is_inside(inner.extents[key], outer.extents[key]) } by {
-    prove column.is_spanned_by(inner.extents[key], inner.members)
-    prove column.is_spanned_by(outer.extents[key], outer.members)
-  }
 }
 
 proof fn separate_cells_are_apart(first: Cell, second: Cell, columns: [Column], key: Size) {
   require first.is_described(columns), second.is_described(columns)
   require key < columns.size, columns[key].separates(first.members, second.members)
   claim are_apart(first, second)
-
-  prove columns[key].is_spanned_by(first.extents[key], first.members)
-  prove columns[key].is_spanned_by(second.extents[key], second.members)
-  prove are_disjoint(first.extents[key], second.extents[key])
 }

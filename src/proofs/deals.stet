@@ -60,9 +60,10 @@ proof fn move_keeps_prospects(earlier: Deal, move: Move, piles: [Pile]) {
     }
   } by {
     rest = piles[move.deal.dealt..]
-    prove piles[earlier.dealt..] == [pile] + rest
     prove share(cut, move.went_first, [pile] + rest) == [pile] + share(cut, move.went_first, rest)
     prove share(cut, not move.went_first, [pile] + rest) == share(cut, not move.went_first, rest)
+
+    // Only the side that gets the pile has its needs changed.
     if move.went_first {
       needs_carry_over(earlier.first, move.deal.first, pile, share(cut, true, rest))
     } else {
@@ -110,9 +111,6 @@ proof fn last_piles_count_the_answers(last_pile_with: Map<Text, Size>, piles: [P
 
   listed = last_pile_with.entry_list().map(entry => entry.key)
   prove every answer: Text { listed.has(answer) == last_pile_with.has(answer) }
-  prove every answer: Text {
-    answers_in(piles[from..]).has(answer) == last_pile_with.has(answer)
-  }
 
   part_is_no_larger(listed, answers_in(piles[from..]))
   part_is_no_larger(answers_in(piles[from..]), listed)

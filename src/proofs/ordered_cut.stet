@@ -58,11 +58,6 @@ proof fn obstacles_show_in_the_steps(
   claim if has_big_step and not has_good_step { is_true(:too_alike, column, members, minimums) }
 
   steps_are_the_cuts(column, numbers, members, line, minimums)
-  prove every at in 1..line.size {
-    if is_big_step(numbers, line, at, minimums) {
-      Cut.up_to(number_of(numbers, line[at - 1])).is_big_enough(column, members, minimums.size)
-    }
-  }
 }
 
 proof fn steps_are_the_cuts(
@@ -92,15 +87,10 @@ proof fn steps_are_the_cuts(
   } by {
     place = line.find_where(member => not cut.puts_first(column, member)) else line.size
     parts_the_line(cut, place, line, column, members, minimums)
-    prove is_step(numbers, line, place)
   }
 
   if every at in 1..line.size { not is_step(numbers, line, at) } {
-    prove every at in 0..line.size {
-      number_of(numbers, line[at]) == number_of(numbers, line[0])
-    } by {
-      no_step_no_rise(numbers, line, at)
-    }
+    prove every at in 0..line.size { number_of(numbers, line[at]) == number_of(numbers, line[0]) }
   }
 }
 
@@ -116,13 +106,10 @@ proof fn parts_the_line(
   require every place, member in line { cut.puts_first(column, member) == (place < at) }
   claim falls_at(cut, at, line, column, members, minimums)
 
-  prove line == line[..at] + line[at..]
   prove cut.side(true, column, line[..at]) == line[..at]
   prove cut.side(true, column, line[at..]) == []
   prove cut.side(false, column, line[..at]) == []
   prove cut.side(false, column, line[at..]) == line[at..]
-  prove cut.side(true, column, line) == line[..at]
-  prove cut.side(false, column, line) == line[at..]
 
   order_is_ignored(minimums.answers, cut.side(true, column, line), cut.side(true, column, members))
   order_is_ignored(
@@ -132,18 +119,10 @@ proof fn parts_the_line(
   )
 }
 
-proof fn no_step_no_rise(numbers: [Int], line: [Size], at: Int) {
-  require 0 <= at < line.size, every place in 1..line.size { not is_step(numbers, line, place) }
-  claim number_of(numbers, line[at]) <= number_of(numbers, line[0])
-
-  if at > 0 { no_step_no_rise(numbers, line, at - 1) }
-}
-
 proof fn variety_from_the_back(answers: [Text], line: [Size]) {
   claim every at in 0..=line.size {
     variety_of(answers, line[at..]) == variety_of(answers, line.reversed()[..line.size - at])
   } by {
-    prove line.reversed()[..line.size - at] == line[at..].reversed()
     order_is_ignored(answers, line[at..], line[at..].reversed())
   }
 }

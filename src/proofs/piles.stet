@@ -98,10 +98,6 @@ proof fn cuts_go_by_piles(
 proof fn somebody_gives_an_answer(minimums: Minimums, members: [Size]) {
   require minimums.has_answers_of(members)
   claim members.size == 0 or variety_of(minimums.answers, members) >= 1
-
-  if members.first() is some(member) {
-    prove answers_given(minimums.answers, members).has(minimums.answers[member])
-  }
 }
 
 proof fn share_matches_side(
@@ -125,9 +121,6 @@ proof fn share_matches_side(
     is_piled(member, taken, categories) == (cut.puts_first(column, member) == is_first)
   }
 
-  prove are_different(taken)
-  prove every pile in taken { pile.is_of(categories, members, answers) }
-  prove side == members.filter(member => is_piled(member, taken, categories))
   piles_add_up(taken, categories, members, answers)
   piles_have_the_answers(taken, categories, members, answers)
 }
@@ -139,15 +132,6 @@ proof fn piles_add_up(piles: [Pile], categories: [Text], members: [Size], answer
   if piles.last() is some(last) {
     earlier = piles[..piles.size - 1]
     piles_add_up(earlier, categories, members, answers)
-    prove every member in members {
-      Int(is_piled(member, piles, categories))
-        == Int(is_piled(member, earlier, categories))
-          + Int(member < categories.size and categories[member] == last.category)
-    }
-
-    prove members.count(member => is_piled(member, piles, categories))
-      == members.count(member => is_piled(member, earlier, categories))
-        + holders_of(last.category, categories, members).size
   }
 }
 
@@ -194,17 +178,12 @@ proof fn answers_count_twice_at_most(cut: Cut, piles: [Pile], pile_counts: Map<T
 
   prove every answer: Text {
     Int(first.has(answer)) + Int(second.has(answer)) <= count_with(answer, piles)
-  } by {
-    prove count_with(answer, piles)
-      == count_with(answer, share(cut, true, piles)) + count_with(answer, share(cut, false, piles))
   }
 
   prove every entry in entries {
     Int(first.has(entry.key)) + Int(second.has(entry.key)) <= min(entry.value, 2)
   }
 
-  prove entries.count(entry => first.has(entry.key)) + entries.count(entry => second.has(entry.key))
-    <= entries.sum(entry => min(entry.value, 2))
   each_has_an_entry(first, pile_counts)
   each_has_an_entry(second, pile_counts)
 }

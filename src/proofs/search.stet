@@ -69,11 +69,6 @@ spec fn deepest(moves: [Move], cut: Cut, piles: [Pile]) -> Int {
   if last.deal.is_finished_by(cut, piles) { max(earlier, last.deal.dealt) } else { earlier }
 }
 
-proof fn deepest_after_push(moves: [Move], move: Move, cut: Cut, piles: [Pile]) {
-  spec reach = if move.deal.is_finished_by(cut, piles) { move.deal.dealt } else { 0 }
-  claim deepest(moves + [move], cut, piles) == max(deepest(moves, cut, piles), reach)
-}
-
 // Every acceptable cut finishes one of the waiting moves. If it also finishes a deal that has been
 // tried, it finishes a deeper move, which is why that deal needn't be tried again.
 spec fn nothing_is_missed(moves: [Move], tried: Set<Deal>, start: Deal, piles: [Pile]) -> Bool {
@@ -133,10 +128,6 @@ proof fn branching_misses_nothing(
   prove every cut: Cut {
     reach = if move.deal.is_finished_by(cut, piles) { move.deal.dealt + 1 } else { 0 }
     deepest(moves + [one] + [other], cut, piles) >= max(deepest(moves + [move], cut, piles), reach)
-  } by {
-    deepest_after_push(moves, move, cut, piles)
-    deepest_after_push(moves, one, cut, piles)
-    deepest_after_push(moves + [one], other, cut, piles)
   }
 }
 
