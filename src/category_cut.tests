@@ -68,3 +68,22 @@ test "without variety, the larger side is within a sixth of the smallest that it
 
   expect divide(words, total - best + 1, search_limit: 10_000) fails :too_small
 }
+
+// A search that wasted its moves would still be right, but would give up on more groups.
+
+test "a deal is dropped as soon as the piles that are left can't finish it" {
+  expect divide("yyyn yyyy yyn y", 1, variety: 2, search_limit: 0) == "ad"
+  expect divide("{"y".repeat(30)} {"y ".repeat(20)}", 21, search_limit: 0) fails :too_small
+}
+
+test "deals that leave the same needs are tried once, whatever order the answers came in" {
+  // Three answers can be shared between two sides in only 27 ways.
+  words = "pppppppp qqqqqqqq rrrrrrrr ".repeat(7) + "stuvwxy"
+  expect divide(words, 1, variety: 4, search_limit: 21 * 27) fails :too_alike
+}
+
+test "the limit also holds while size is tried alone" {
+  words = "yy ".repeat(7)
+  expect divide(words, 7) fails :too_small
+  expect divide(words, 7, search_limit: 0) fails :gave_up
+}
