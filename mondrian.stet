@@ -91,8 +91,17 @@ pub fn split<Record>(
   if minimums.refusal(everyone) is some(refusal) { fail refusal }
 
   columns = keys.map(key => key.column(records))
+  spec listed = everyone
   leaves = partition.leaves(columns, everyone, minimums, search_limit)
   groups = leaves.map(leaf => group_of(leaf, keys))
+  proof groups_keep_the_members(leaves, groups, listed)
+  prove every at, group in groups {
+    has_true_reasons(group, keys, columns, minimums)
+      and if search_limit >= default_search_limit { only_gives_up_beyond(14, group, columns) }
+  } by {
+    obstacles_become_reasons(leaves[at], group, keys, columns, minimums, search_limit)
+  }
+
   proof fitting_keeps_equals_together(records, keys, groups)
   groups
 }
@@ -150,6 +159,15 @@ fn minimums_for<Record>(records: [Record], size: Minimum, variety: Variety<Recor
 fn group_of<Record>(leaf: Leaf, keys: [Key<Record>]) -> Group {
   proved require leaf.cell.extents.size == keys.size and leaf.obstacles.size == keys.size
   claim never panics
+  claim result.members == leaf.cell.members
+  claim result.description.terms.size == keys.size and result.reasons.size == keys.size
+  claim every at, term in result.description.terms {
+    term.key == keys[at].name and term.extent == leaf.cell.extents[at]
+  }
+
+  claim every at, reason in result.reasons {
+    reason.key == keys[at].name and reason.obstacle == leaf.obstacles[at]
+  }
 
   terms =
     List.filled_by(keys.size, at => Term { key: keys[at].name, extent: leaf.cell.extents[at] })
@@ -228,6 +246,8 @@ spec fn has_true_reasons<Record>(
   columns: [Column],
   minimums: Minimums,
 ) -> Bool {
+  opaque
+
   group.reasons.size == keys.size
     and columns.size == keys.size
     and every at, reason in group.reasons {
@@ -236,6 +256,8 @@ spec fn has_true_reasons<Record>(
 }
 
 spec fn only_gives_up_beyond(category_count: Int, group: Group, columns: [Column]) -> Bool {
+  opaque
+
   every at, reason in group.reasons {
     if reason.obstacle is :gave_up {
       columns.get(at) is some(:categories(categories))
@@ -258,5 +280,41 @@ proof fn fitting_keeps_equals_together<Record>(
     every group in groups {
       group.members.has(a) == is_fit(records[a], keys, group.description)
     }
+  }
+}
+
+proof fn obstacles_become_reasons<Record>(
+  leaf: Leaf,
+  group: Group,
+  keys: [Key<Record>],
+  columns: [Column],
+  minimums: Minimums,
+  search_limit: Size,
+) {
+  require partition.are_true(leaf.obstacles, columns, group.members, minimums, search_limit)
+  require group.reasons.size == keys.size, columns.size == keys.size
+  require every at, reason in group.reasons {
+    reason.key == keys[at].name and reason.obstacle == leaf.obstacles[at]
+  }
+
+  claim has_true_reasons(group, keys, columns, minimums)
+  claim if search_limit >= default_search_limit { only_gives_up_beyond(14, group, columns) }
+}
+
+proof fn groups_keep_the_members(leaves: [Leaf], groups: [Group], everyone: [Size]) {
+  require every at, position in everyone { position == at }
+  require groups.size == leaves.size,
+    every at, group in groups { group.members == leaves[at].cell.members }
+  require every member: Size {
+    leaves.sum(leaf => leaf.cell.members.count_of(member)) == everyone.count_of(member)
+  }
+
+  claim each_is_in_one_group(everyone.size, groups)
+
+  // Each position is listed once, and the groups list it as often as the leaves do.
+  prove every position: Size { everyone.count_of(position) == Int(position < everyone.size) }
+  prove every position: Size {
+    groups.sum(group => group.members.count_of(position))
+      == leaves.sum(leaf => leaf.cell.members.count_of(position))
   }
 }

@@ -80,7 +80,9 @@ fn piles_of(categories: [Text], members: [Size], answers: [Text]) -> List<Pile> 
   prove are_different(piles)
   prove every pile in piles { pile.is_of(categories, members, answers) }
   prove every member in members { is_piled(member, piles, categories) }
+  spec unsorted = piles
   piles.sort_by(pile => (-pile.size, pile.category[..]))
+  proof piles_can_be_reordered(unsorted, piles, categories, members, answers)
   piles
 }
 
@@ -144,8 +146,17 @@ fn Needs.after(self, pile: Pile) -> Needs {
   if @answers == 0 { return Needs { members, answers: 0 } }
 
   new_answers = pile.answers.filter(answer => not @has.has(answer))
+  prove new_answers.size == @count_new(pile.answers)
   if new_answers.size >= @answers { return Needs { members, answers: 0 } }
-  Needs { members, answers: @answers - new_answers.size, has: (@has + new_answers).sorted() }
+
+  // Sorting changes neither which answers there are, nor that they differ.
+  has = (@has + new_answers).sorted()
+  prove has_no_repeats(new_answers) and has_no_repeats(@has + new_answers)
+  prove every answer: Text {
+    has.has(answer) == (@has.has(answer) or new_answers.has(answer))
+  }
+
+  Needs { members, answers: @answers - new_answers.size, has }
 }
 
 // What's in the piles that are left, after any number of them have been dealt.

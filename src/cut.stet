@@ -30,11 +30,24 @@ pub spec fn Cut.is_acceptable(self, column: Column, members: [Size], minimums: M
     and minimums.are_met_by(@side(false, column, members))
 }
 
-pub spec fn Cut.imbalance(self, column: Column, members: [Size]) -> Int {
+// No acceptable cut has sides that are closer in size.
+pub spec fn Cut.is_most_even(self, column: Column, members: [Size], minimums: Minimums) -> Bool {
+  opaque
+
+  every other: Cut {
+    if other.is_acceptable(column, members, minimums) {
+      @imbalance(column, members) <= other.imbalance(column, members)
+    }
+  }
+}
+
+spec fn Cut.imbalance(self, column: Column, members: [Size]) -> Int {
   (@side(true, column, members).size - @side(false, column, members).size).abs()
 }
 
 pub spec fn has_one_value(column: Column, members: [Size]) -> Bool {
+  opaque
+
   every a in members {
     every b in members { column.value(a) == column.value(b) }
   }

@@ -44,10 +44,13 @@ pub spec fn is_given(answer: Text, answers: [Text], members: [Size]) -> Bool {
 // Lists what `variety_of` counts.
 pub spec fn answers_given(answers: [Text], members: [Size]) -> [Text] {
   claim result.size == variety_of(answers, members) and has_no_repeats(result)
-  claim every answer: Text { result.has(answer) == is_given(answer, answers, members) }
+  claim every member in members { member >= answers.size or result.has(answers[member]) }
+  claim every answer in result { is_given(answer, answers, members) }
 
   last = members.last() else return []
   earlier = answers_given(answers, members[..members.size - 1])
+  prove last >= answers.size
+    or earlier.has(answers[last]) == is_given(answers[last], answers, members[..members.size - 1])
   if last < answers.size and not earlier.has(answers[last]) {
     earlier + [answers[last]]
   } else {
@@ -55,22 +58,25 @@ pub spec fn answers_given(answers: [Text], members: [Size]) -> [Text] {
   }
 }
 
-pub spec fn has_no_repeats(texts: [Text]) -> Bool {
-  every j in 0..texts.size {
-    every i in 0..j { texts[i] != texts[j] }
+pub spec fn has_no_repeats<T: Exact>(items: [T]) -> Bool {
+  every j in 0..items.size {
+    every i in 0..j { items[i] != items[j] }
   }
 }
 
-pub proof fn part_is_no_larger(few: [Text], many: [Text]) {
-  require has_no_repeats(few), every text in few { many.has(text) }
+pub proof fn part_is_no_larger<T: Exact>(few: [T], many: [T]) {
+  require has_no_repeats(few), every item in few { many.has(item) }
   claim few.size <= many.size
 
-  pigeonhole(few, text => text, many)
+  pigeonhole(few, item => item, many)
 }
 
 pub proof fn more_members_lose_no_variety(answers: [Text], few: [Size], many: [Size]) {
   require every member in few { many.has(member) }
   claim variety_of(answers, few) <= variety_of(answers, many)
+
+  // Whoever gave an answer among the few is among the many.
+  prove every answer in answers_given(answers, few) { is_given(answer, answers, many) }
 
   part_is_no_larger(answers_given(answers, few), answers_given(answers, many))
 }

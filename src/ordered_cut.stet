@@ -12,14 +12,7 @@ pub fn threshold(numbers: [Int], members: [Size], minimums: Minimums) -> Int fai
   proved require column.has_values_of(members) and minimums.has_answers_of(members)
   claim never panics
   claim if succeeds { Cut.up_to(result).is_acceptable(column, members, minimums) }
-  claim if succeeds {
-    every other: Cut {
-      if other.is_acceptable(column, members, minimums) {
-        Cut.up_to(result).imbalance(column, members) <= other.imbalance(column, members)
-      }
-    }
-  }
-
+  claim if succeeds { Cut.up_to(result).is_most_even(column, members, minimums) }
   claim if fails obstacle { is_true(obstacle, column, members, minimums) }
 
   var line = copy members
@@ -38,6 +31,7 @@ pub fn threshold(numbers: [Int], members: [Size], minimums: Minimums) -> Int fai
     if numbers[line[cut - 1]] < numbers[line[cut]] { cuts.push(cut) }
   }
 
+  prove is_lined_up(numbers, members, line)
   proof obstacles_show_in_the_steps(column, numbers, members, line, minimums)
   if cuts.is_empty() { fail :one_value }
 
@@ -45,35 +39,28 @@ pub fn threshold(numbers: [Int], members: [Size], minimums: Minimums) -> Int fai
   if cuts.is_empty() { fail :too_small }
 
   prove is_big_step(numbers, line, cuts[0], minimums)
-  proof variety_from_the_back(minimums.answers, line)
+  proof good_steps_need_variety(numbers, line, minimums)
   least_below = count_until_varied(line, minimums) else fail :too_alike
-  prove variety_of(minimums.answers, line[..line.size]) >= minimums.variety
-  prove variety_of(minimums.answers, line[0..]) >= minimums.variety
-  prove variety_of(minimums.answers, line.reversed()[..line.size]) >= minimums.variety
   least_above = count_until_varied(line.reversed(), minimums) else fail :too_alike
+  proof good_steps_lie_between(least_below, least_above, numbers, line, minimums)
   cuts.retain(cut => cut >= least_below and line.size - cut >= least_above)
+
+  // The cuts that are left are just the acceptable ones.
+  prove every at in cuts { is_good_step(numbers, line, at, minimums) }
   prove every at in 1..line.size {
-    if is_step(numbers, line, at)
-        and minimums.are_met_by(line[..at])
-        and minimums.are_met_by(line[at..]) {
+    if is_good_step(numbers, line, at, minimums) {
       any kept in cuts { kept == at }
     }
   }
 
   best = cuts.min_by(cut => (2 * cut - line.size).abs()) else fail :too_alike
-  proof steps_are_the_cuts(column, numbers, members, line, minimums)
-  prove is_step(numbers, line, best)
-  prove minimums.are_met_by(line[..best]) and minimums.are_met_by(line[best..])
-  prove falls_at(:up_to(numbers[line[best - 1]]), best, line, column, members, minimums)
+  proof best_step_is_best_cut(best, column, numbers, members, line, minimums)
   numbers[line[best - 1]]
 }
 
 // How many members it takes, from the front of the line, to have enough different answers.
 fn count_until_varied(line: [Size], minimums: Minimums) -> Size? {
-  claim every count in 0..=line.size {
-    (variety_of(minimums.answers, line[..count]) >= minimums.variety)
-      == (result is some(least) and count >= least)
-  }
+  claim is_varied_from(result, line, minimums)
 
   var seen = Set<Text>()
   for at, member in line {

@@ -100,6 +100,8 @@ fn Cell.of(columns: [Column], take members: List<Size>) -> Cell {
 // Keys have different units, so a key's width is the share of the whole's that the cell spans.
 // Keys that are as wide stay in the caller's order.
 fn widest_first(cell: Cell, whole: Cell) -> List<Size> {
+  proved require cell.extents.size == whole.extents.size
+  claim never panics
   claim are_all_keys(result, cell.extents.size)
 
   keys = List.filled_by(cell.extents.size, key => Size(key))

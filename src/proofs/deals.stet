@@ -77,6 +77,12 @@ proof fn start_needs_a_division(start: Deal, piles: [Pile], size: Int, variety: 
   require start.first.members == size, start.first.answers == variety, start.first.has.size == 0
   claim every cut: Cut {
     start.is_finished_by(cut, piles) == divides(cut, piles, size, variety)
+  } by {
+    // Every pile is left, and every answer is new.
+    prove piles[start.dealt..] == piles
+    (first, second) = (answers_in(share(cut, true, piles)), answers_in(share(cut, false, piles)))
+    prove start.first.count_new(first) == first.size
+      and start.second.count_new(second) == second.size
   }
 }
 

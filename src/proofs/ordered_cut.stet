@@ -4,6 +4,8 @@ part of ordered_cut
 spec fn number_of(numbers: [Int], member: Int) -> Int { numbers.get(member) else 0 }
 
 spec fn is_lined_up(numbers: [Int], members: [Size], line: [Size]) -> Bool {
+  opaque
+
   is_permutation(line, members)
     and (every member in line { member < numbers.size })
     and every j in 0..line.size {
@@ -18,6 +20,22 @@ spec fn is_step(numbers: [Int], line: [Size], at: Int) -> Bool {
 
 spec fn is_big_step(numbers: [Int], line: [Size], at: Int, minimums: Minimums) -> Bool {
   is_step(numbers, line, at) and minimums.size <= at <= line.size - minimums.size
+}
+
+spec fn is_good_step(numbers: [Int], line: [Size], at: Int, minimums: Minimums) -> Bool {
+  opaque
+
+  is_step(numbers, line, at) and minimums.are_met_by(line[..at]) and minimums.are_met_by(line[at..])
+}
+
+// The front of the line has enough different answers just when it has at least this many members.
+spec fn is_varied_from(least: Size?, line: [Size], minimums: Minimums) -> Bool {
+  opaque
+
+  every count in 0..=line.size {
+    (variety_of(minimums.answers, line[..count]) >= minimums.variety)
+      == (least is some(needed) and count >= needed)
+  }
 }
 
 // The cut is as good as parting the line at this place.
@@ -47,17 +65,59 @@ proof fn obstacles_show_in_the_steps(
 
   spec has_step = any at in 1..line.size { is_step(numbers, line, at) }
   spec has_big_step = any at in 1..line.size { is_big_step(numbers, line, at, minimums) }
-  spec has_good_step = any at in 1..line.size {
-    is_step(numbers, line, at)
-      and minimums.are_met_by(line[..at])
-      and minimums.are_met_by(line[at..])
-  }
-
+  spec has_good_step = any at in 1..line.size { is_good_step(numbers, line, at, minimums) }
   claim if not has_step { is_true(:one_value, column, members, minimums) }
   claim if has_step and not has_big_step { is_true(:too_small, column, members, minimums) }
   claim if has_big_step and not has_good_step { is_true(:too_alike, column, members, minimums) }
 
   steps_are_the_cuts(column, numbers, members, line, minimums)
+}
+
+proof fn good_steps_need_variety(numbers: [Int], line: [Size], minimums: Minimums) {
+  claim if is_varied_from(none, line, minimums) or is_varied_from(none, line.reversed(), minimums) {
+    every at in 1..line.size { not is_good_step(numbers, line, at, minimums) }
+  }
+
+  variety_from_the_back(minimums.answers, line)
+}
+
+proof fn good_steps_lie_between(
+  below: Size,
+  above: Size,
+  numbers: [Int],
+  line: [Size],
+  minimums: Minimums,
+) {
+  require is_varied_from(below, line, minimums), is_varied_from(above, line.reversed(), minimums)
+  claim every at in 1..line.size {
+    is_good_step(numbers, line, at, minimums)
+      == (is_big_step(numbers, line, at, minimums) and below <= at <= line.size - above)
+  }
+
+  variety_from_the_back(minimums.answers, line)
+}
+
+proof fn best_step_is_best_cut(
+  best: Int,
+  column: Column,
+  numbers: [Int],
+  members: [Size],
+  line: [Size],
+  minimums: Minimums,
+) {
+  require column is :numbers(held) and held == numbers, is_lined_up(numbers, members, line)
+  require 0 < best < line.size, is_good_step(numbers, line, best, minimums)
+  require every at in 1..line.size {
+    if is_good_step(numbers, line, at, minimums) {
+      (2 * best - line.size).abs() <= (2 * at - line.size).abs()
+    }
+  }
+
+  spec cut = Cut.up_to(number_of(numbers, line[best - 1]))
+  claim cut.is_acceptable(column, members, minimums) and cut.is_most_even(column, members, minimums)
+
+  steps_are_the_cuts(column, numbers, members, line, minimums)
+  prove falls_at(cut, best, line, column, members, minimums)
 }
 
 proof fn steps_are_the_cuts(

@@ -9,7 +9,8 @@ spec fn Pile.is_of(self, categories: [Text], members: [Size], answers: [Text]) -
   holders = holders_of(@category, categories, members)
   @size == holders.size
     and @size > 0
-    and every answer: Text { @answers.has(answer) == is_given(answer, answers, holders) }
+    and (every answer in @answers { is_given(answer, answers, holders) })
+    and every holder in holders { holder >= answers.size or @answers.has(answers[holder]) }
 }
 
 spec fn are_different(piles: [Pile]) -> Bool {
@@ -41,8 +42,12 @@ spec fn headcount(piles: [Pile]) -> Int { piles.sum(pile => pile.size) }
 
 spec fn answers_in(piles: [Pile]) -> [Text] {
   claim has_no_repeats(result)
-  claim every answer: Text {
-    result.has(answer) == any pile in piles { pile.answers.has(answer) }
+  claim every answer in result {
+    any pile in piles { pile.answers.has(answer) }
+  }
+
+  claim every pile in piles {
+    every answer in pile.answers { result.has(answer) }
   }
 
   pile = piles.first() else return []
@@ -75,12 +80,7 @@ proof fn cuts_go_by_piles(
   }
 
   claim has_one_value(column, members) == (piles.size < 2) by {
-    prove every pile in piles {
-      holder = holders_of(pile.category, categories, members)[0]
-      members.has(holder) and column.value(holder) == :category(pile.category)
-    }
-
-    prove if piles.size >= 2 { piles[0].category != piles[1].category }
+    one_pile_is_one_value(piles, column, categories, members, minimums.answers)
   }
 
   claim every cut: Cut {
@@ -90,14 +90,55 @@ proof fn cuts_go_by_piles(
   } by {
     share_matches_side(cut, true, piles, column, categories, members, minimums.answers)
     share_matches_side(cut, false, piles, column, categories, members, minimums.answers)
-    somebody_gives_an_answer(minimums, cut.side(true, column, members))
-    somebody_gives_an_answer(minimums, cut.side(false, column, members))
+    side_has_an_answer(cut, true, column, members, minimums)
+    side_has_an_answer(cut, false, column, members, minimums)
   }
 }
 
-proof fn somebody_gives_an_answer(minimums: Minimums, members: [Size]) {
+proof fn one_pile_is_one_value(
+  piles: [Pile],
+  column: Column,
+  categories: [Text],
+  members: [Size],
+  answers: [Text],
+) {
+  require column is :categories(held) and held == categories
+  require are_piles_of(piles, categories, members, answers)
+  claim has_one_value(column, members) == (piles.size < 2)
+
+  // Two piles give two members that differ, and one pile has everybody.
+  if piles.size >= 2 {
+    prove piles[0].is_of(categories, members, answers)
+      and piles[1].is_of(categories, members, answers)
+    a = holders_of(piles[0].category, categories, members)[0]
+    b = holders_of(piles[1].category, categories, members)[0]
+    prove members.has(a) and members.has(b) and categories[a] != categories[b]
+    prove column.value(a) != column.value(b)
+  } else {
+    prove every member in members {
+      member < categories.size and piles.size == 1 and categories[member] == piles[0].category
+    }
+  }
+}
+
+proof fn side_has_an_answer(
+  cut: Cut,
+  is_first: Bool,
+  column: Column,
+  members: [Size],
+  minimums: Minimums,
+) {
   require minimums.has_answers_of(members)
-  claim members.size == 0 or variety_of(minimums.answers, members) >= 1
+
+  spec side = cut.side(is_first, column, members)
+  claim side.size == 0 or variety_of(minimums.answers, side) >= 1
+
+  // Its first member gives one.
+  if side.first() is some(member) {
+    prove member < minimums.answers.size
+      and is_given(minimums.answers[member], minimums.answers, side)
+    prove answers_given(minimums.answers, side).has(minimums.answers[member])
+  }
 }
 
 proof fn share_matches_side(
@@ -121,6 +162,10 @@ proof fn share_matches_side(
     is_piled(member, taken, categories) == (cut.puts_first(column, member) == is_first)
   }
 
+  // So the side is made up of the piles that were taken.
+  prove are_different(taken)
+  prove every pile in taken { pile.is_of(categories, members, answers) }
+  prove side == members.filter(member => is_piled(member, taken, categories))
   piles_add_up(taken, categories, members, answers)
   piles_have_the_answers(taken, categories, members, answers)
 }
@@ -150,16 +195,24 @@ proof fn piles_have_the_answers(
     every member in holders_of(pile.category, categories, members) { piled.has(member) }
   }
 
+  // Each list has all that the other has.
+  given = answers_given(answers, piled)
+  prove every pile in piles {
+    every answer in pile.answers { is_given(answer, answers, piled) }
+  }
+
+  prove every answer in answers_in(piles) { given.has(answer) }
   prove every member in piled {
     any pile in piles { holders_of(pile.category, categories, members).has(member) }
   }
 
-  prove every answer: Text {
-    answers_in(piles).has(answer) == is_given(answer, answers, piled)
+  prove every member in piled {
+    member >= answers.size or answers_in(piles).has(answers[member])
   }
 
-  part_is_no_larger(answers_in(piles), answers_given(answers, piled))
-  part_is_no_larger(answers_given(answers, piled), answers_in(piles))
+  prove every answer in given { answers_in(piles).has(answer) }
+  part_is_no_larger(answers_in(piles), given)
+  part_is_no_larger(given, answers_in(piles))
 }
 
 spec fn count_with(answer: Text, piles: [Pile]) -> Int {
@@ -214,6 +267,22 @@ proof fn each_category_has_a_pile(
 
   piled = piles.map(pile => pile.category)
   prove every pile in piles { piled.has(pile.category) }
-  part_is_no_larger(piled, answers_given(categories, members))
-  part_is_no_larger(answers_given(categories, members), piled)
+
+  // Each list has all that the other has.
+  given = answers_given(categories, members)
+  prove every pile in piles { given.has(pile.category) }
+  prove every member in members { member < categories.size and piled.has(categories[member]) }
+  part_is_no_larger(piled, given)
+  part_is_no_larger(given, piled)
+}
+
+proof fn piles_can_be_reordered(
+  was: [Pile],
+  now: [Pile],
+  categories: [Text],
+  members: [Size],
+  answers: [Text],
+) {
+  require is_permutation(now, was), are_piles_of(was, categories, members, answers)
+  claim are_piles_of(now, categories, members, answers) and are_different(now)
 }

@@ -131,17 +131,25 @@ proof fn branching_misses_nothing(
   }
 }
 
+// The categories that the cut puts second.
+spec fn left_by(cut: Cut, piles: [Pile]) -> [Text] {
+  claim every pile in piles { takes(cut, pile) or result.has(pile.category) }
+  claim every category in result { not (cut is :among(chosen) and chosen.has(category)) }
+
+  last = piles.last() else return []
+  earlier = left_by(cut, piles[..piles.size - 1])
+  if takes(cut, last) { earlier } else { earlier + [last.category] }
+}
+
 // This is why the largest pile is only tried on the first side.
 proof fn sides_can_be_swapped(piles: [Pile], size: Int, variety: Int) {
-  require piles.size > 0, are_different(piles)
+  require piles.size > 0
   require every cut: Cut {
     not (takes(cut, piles[0]) and divides(cut, piles, size, variety))
   }
 
   claim every cut: Cut { not divides(cut, piles, size, variety) } by {
-    swapped = Cut.among(share(cut, false, piles).map(pile => pile.category))
-    prove every pile in piles { share(cut, false, piles).has(pile) != takes(cut, pile) }
-    prove every pile in share(cut, false, piles) { takes(swapped, pile) }
+    swapped = Cut.among(left_by(cut, piles))
     prove every pile in piles { takes(swapped, pile) != takes(cut, pile) }
     prove share(swapped, true, piles) == share(cut, false, piles)
     prove share(swapped, false, piles) == share(cut, true, piles)
