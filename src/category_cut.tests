@@ -77,9 +77,9 @@ test "a deal is dropped as soon as the piles that are left can't finish it" {
 }
 
 test "deals that leave the same needs are tried once, whatever order the answers came in" {
-  // Three answers can be shared between two sides in only 27 ways.
+  // The first side has p, so the three answers can be shared out in only 18 ways.
   words = "pppppppp qqqqqqqq rrrrrrrr ".repeat(7) + "stuvwxy"
-  expect divide(words, 1, variety: 4, search_limit: 21 * 27) fails :too_alike
+  expect divide(words, 1, variety: 4, search_limit: 21 * 18) fails :too_alike
 }
 
 test "the limit also holds while size is tried alone" {
