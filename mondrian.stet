@@ -311,10 +311,6 @@ proof fn groups_keep_the_members(leaves: [Leaf], groups: [Group], everyone: [Siz
 
   claim each_is_in_one_group(everyone.size, groups)
 
-  // Each position is listed once, and the groups list it as often as the leaves do.
+  // Each position starts out listed once.
   prove every position: Size { everyone.count_of(position) == Int(position < everyone.size) }
-  prove every position: Size {
-    groups.sum(group => group.members.count_of(position))
-      == leaves.sum(leaf => leaf.cell.members.count_of(position))
-  }
 }

@@ -149,12 +149,8 @@ fn Needs.after(self, pile: Pile) -> Needs {
   prove new_answers.size == @count_new(pile.answers)
   if new_answers.size >= @answers { return Needs { members, answers: 0 } }
 
-  // Sorting changes neither which answers there are, nor that they differ.
   has = (@has + new_answers).sorted()
   prove has_no_repeats(new_answers) and has_no_repeats(@has + new_answers)
-  prove every answer: Text {
-    has.has(answer) == (@has.has(answer) or new_answers.has(answer))
-  }
 
   Needs { members, answers: @answers - new_answers.size, has }
 }

@@ -53,6 +53,8 @@ pub fn leaves(
     invariant every other in waiting { minimums.has_answers_of(other.members) }
     invariant every other in waiting { other.is_described(columns) }
     invariant every leaf in done { leaf.cell.is_described(columns) }
+
+    // A cell is only done once every key has met a real obstacle.
     invariant every leaf in done {
       are_true(leaf.obstacles, columns, leaf.cell.members, minimums, search_limit)
     }

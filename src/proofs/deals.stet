@@ -151,8 +151,6 @@ proof fn stock_bounds_new_answers(
   gained = answers_in(taken).filter(answer => not side.has.has(answer))
   known =
     side.has.filter(answer => stock.last_pile_with.get(answer) is some(last) and last >= dealt)
-  prove has_no_repeats(gained) and has_no_repeats(known)
-  prove every answer in gained { answers_in(piles[dealt..]).has(answer) }
   prove every answer in known { answers_in(piles[dealt..]).has(answer) }
   part_is_no_larger(gained + known, answers_in(piles[dealt..]))
 }
@@ -194,7 +192,4 @@ proof fn move_stays_in_bounds(earlier: Move, move: Move, stock: Stock, piles: [P
   require move.follows(earlier.deal, pile), (move.lead - earlier.lead).abs() == pile.size
 
   claim move.is_in_bounds(stock, piles)
-
-  prove headcount(piles[..move.deal.dealt]) == headcount(piles[..earlier.deal.dealt]) + pile.size
-  prove every answer in pile.answers { stock.last_pile_with.has(answer) }
 }

@@ -148,10 +148,6 @@ proof fn steps_are_the_cuts(
     place = line.find_where(member => not cut.puts_first(column, member)) else line.size
     parts_the_line(cut, place, line, column, members, minimums)
   }
-
-  if every at in 1..line.size { not is_step(numbers, line, at) } {
-    prove every at in 0..line.size { number_of(numbers, line[at]) == number_of(numbers, line[0]) }
-  }
 }
 
 proof fn parts_the_line(

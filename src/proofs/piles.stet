@@ -90,7 +90,11 @@ proof fn cuts_go_by_piles(
   } by {
     share_matches_side(cut, true, piles, column, categories, members, minimums.answers)
     share_matches_side(cut, false, piles, column, categories, members, minimums.answers)
+
+    // A variety of 1 asks nothing more of the first side.
     side_has_an_answer(cut, true, column, members, minimums)
+
+    // Nor does it of the second.
     side_has_an_answer(cut, false, column, members, minimums)
   }
 }
@@ -164,8 +168,6 @@ proof fn share_matches_side(
 
   // So the side is made up of the piles that were taken.
   prove are_different(taken)
-  prove every pile in taken { pile.is_of(categories, members, answers) }
-  prove side == members.filter(member => is_piled(member, taken, categories))
   piles_add_up(taken, categories, members, answers)
   piles_have_the_answers(taken, categories, members, answers)
 }
@@ -191,17 +193,12 @@ proof fn piles_have_the_answers(
   spec piled = members.filter(member => is_piled(member, piles, categories))
   claim answers_in(piles).size == variety_of(answers, piled)
 
-  prove every pile in piles {
-    every member in holders_of(pile.category, categories, members) { piled.has(member) }
-  }
-
   // Each list has all that the other has.
   given = answers_given(answers, piled)
   prove every pile in piles {
     every answer in pile.answers { is_given(answer, answers, piled) }
   }
 
-  prove every answer in answers_in(piles) { given.has(answer) }
   prove every member in piled {
     any pile in piles { holders_of(pile.category, categories, members).has(member) }
   }
@@ -210,7 +207,6 @@ proof fn piles_have_the_answers(
     member >= answers.size or answers_in(piles).has(answers[member])
   }
 
-  prove every answer in given { answers_in(piles).has(answer) }
   part_is_no_larger(answers_in(piles), given)
   part_is_no_larger(given, answers_in(piles))
 }
@@ -260,18 +256,10 @@ proof fn each_category_has_a_pile(
   require are_piles_of(piles, categories, members, answers)
   claim piles.size == variety_of(categories, members)
 
-  prove every pile in piles {
-    holder = holders_of(pile.category, categories, members)[0]
-    members.has(holder) and is_given(pile.category, categories, members)
-  }
-
   piled = piles.map(pile => pile.category)
-  prove every pile in piles { piled.has(pile.category) }
 
   // Each list has all that the other has.
   given = answers_given(categories, members)
-  prove every pile in piles { given.has(pile.category) }
-  prove every member in members { member < categories.size and piled.has(categories[member]) }
   part_is_no_larger(piled, given)
   part_is_no_larger(given, piled)
 }
