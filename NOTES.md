@@ -12,12 +12,14 @@
 4. Every record fits its group's description, and no record fits two descriptions.
 5. Records that are equal on all the keys are never separated.
 6. If I'm told that a group can't be split on a key, then it can't, and for the reason that I'm given.
+7. Unless I lower `search_limit`, the search never gives up on 14 categories or fewer.
 
 ## Other rules
 - A minimum is at least 1, so an empty list of records is always refused. If both minimums are missed, the refusal is for size.
 - With no keys there's one group, which is described as "all records".
 - Of two keys that are as wide, the one listed first is cut. Of two ordered cuts that are as near the median, the lower is taken.
 - A division of categories is near the middle, but isn't always the most even one.
+- `search_limit` applies afresh to each search for a division, and each category's first move is free. If a search gives up, the other keys are still tried.
 - Groups come in the order of the cuts: the lower side first, or the side with the largest category.
 - The order of the records affects only the positions in `members`.
 - Categories and answers are compared exactly, so "York" and "york" differ. An empty text is a value like any other.

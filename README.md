@@ -66,15 +66,25 @@ A million records with three keys took 4 seconds, and 17 when each had a categor
 - The minimums hold for one breakdown. Two breakdowns of the same people can be compared to single somebody out.
 
 ## What's proved
-Whenever `split` returns groups:
+`split` always ends, and never panics. It refuses a request exactly when the records as a whole fall short of the minimums. Otherwise it returns groups, and:
+- Every group meets the minimums.
 - Every record is in exactly one group, and fits that group's description.
 - No record fits two descriptions, even a record that wasn't among those that were split.
 - Records that are equal on all the keys are in the same group.
+- Every group has a reason for each key. `:one_value`, `:too_small` and `:too_alike` mean just what the table says, of every possible cut. So a group can't be split any further, unless a reason is `:gave_up`.
+- With the default `search_limit` or a higher one, `:gave_up` is only given for a key on which the group has more than 14 categories.
 
-It's also proved that a request is refused exactly when the records as a whole fall short of the minimums.
+It's also proved that the cut that's found for an ordered key is the most even of the acceptable ones. src/cut.stet defines a cut and a true reason.
 
-That every group meets the minimums is **checked on every call**: both sides of each cut are counted again, and a side that fell short would cause a panic. It's proved that this check is right, and that no group gets past it.
+**Where the proofs stop:**
+- They suppose that your key and answer functions return, that memory lasts, and that Stet's standard library is right. They don't say how long a call takes.
+- They're checked for records of type Int, with any key functions, and for the records of the demo and the large test. The package only passes a record to your functions, and never looks inside one.
+- The claims use the package's own code for reading a key's value, and for saying whether a range or a list has it. Those few lines are only tested.
 
-The proofs are checked for records of type Int, with any key functions. The package only passes a record to your functions, and never looks inside one.
+**Only tested:**
+- Which key is cut, which division of categories is taken, how ties are broken, and the order of groups and members. Tests compare these with a plain version, on up to 14 categories.
+- That a division is within a sixth of the most even one, on up to 21 categories. With variety, there's no such promise.
+- That the search stops at `search_limit`, and that with more than 14 categories it doesn't give up before then.
+- That the order of the records doesn't matter, that descriptions are as narrow as they can be, the numbers in a refusal, and the printed text.
 
-**Only tested:** which cuts are chosen, that splitting goes on as far as it can, that the reasons are true, the numbers in a refusal, the printed text, and that `split` ends without a panic. The tests compare it with plain versions that try every cut.
+`stet add` reports a `panic`, some guards and a loop that may not end, since it doesn't read the claims, which rule them all out for `split`. The panic is a second count of each cut's sides, kept as a safeguard. `fits` does panic if it's given more or fewer keys than the description has terms. Your program's first `stet prove` repeats much of the package's proof, which took 20 seconds on four cores.
