@@ -176,3 +176,9 @@ test "a search that gives up leaves the other keys to be cut, and the limit hold
       .map(group => group.description.terms[1].extent)
     == [:range(20, 20), :range(60, 60)]
 }
+
+test "a category with the word or in it isn't printed like two categories" {
+  staff = ["Bath", "Bath or York", "Bath or York", "York"].map(office => Person { age: 30, office })
+  expect described(split(staff, by_office(), min_size: 2))
+    == [`office "Bath or York"`, "office Bath or York"]
+}
