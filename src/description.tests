@@ -1,3 +1,6 @@
+import json
+import unicode
+
 test "a range has both of its ends and nothing beyond them" {
   twenties = Extent.range(20, 29)
   expect covers(twenties, :number(each(20, 25, 29)))
@@ -23,4 +26,60 @@ test "a description reads as a line of text" {
 
   expect "{description}" == "age 20 to 29, tenure 3, office Leeds or York"
   expect "{Description { terms: [] }}" == "all records"
+}
+
+// Takes a category off the front of a line as a person would. It's either in quotes, or runs to the
+// next " or " or ", ". Without quotes, nobody can see blanks at its ends, or that it's empty.
+fn read_category(edit line: Text) -> Text? {
+  if line.starts_with(`"`) {
+    for end in 2..=line.size {
+      category = json.unquote(line.first_bytes(end)) else continue
+      line = "{line[end..]}"
+      return category
+    }
+
+    return none
+  }
+
+  end = min(line.cut_text(" or ").0.size, line.cut_text(", ").0.size)
+  category = "{unicode.trim(line[..end])}"
+  line = "{line[end..]}"
+  if category.is_empty() { none } else { category }
+}
+
+// Reads the categories of each term, where every key is named "in".
+fn read_back(printed: Str) -> List<List<Text>>? {
+  var terms = List<List<Text>>(), line = ", {printed}"
+  while not line.is_empty() {
+    if line.starts_with(", in ") { terms.push([]) }
+    line = "{try (line.strip_prefix(", in ") else line.strip_prefix(" or "))}"
+    terms[terms.size - 1].push(try read_category(edit line))
+  }
+
+  terms
+}
+
+fn check_printing(terms: List<List<Text>>) {
+  description = Description {
+    terms: terms.map(names => Term { key: "in", extent: :one_of(names) }),
+  }
+
+  printed = "{description}"
+  expect read_back(printed) == terms
+  expect not printed.has_controls()
+}
+
+// So two descriptions that differ are never printed alike.
+test "a description is printed on one line, from which its categories can be read back" (
+  first: Text,
+  second: Text,
+  third: Text,
+) {
+  check_printing([[first, second], [third]])
+}
+
+test "categories can be read back even if they're made of the words that join them" {
+  pieces = ["", "a", " ", "or", " or ", ",", ", in ", `"`, `\`, "\n", "\u{a0}"]
+  odd = "{each(pieces)}{each(pieces)}{each(pieces)}"
+  check_printing([[odd, "b", odd], [odd]])
 }
