@@ -9,7 +9,7 @@
 1. Nobody is shown in a group that's too small, or whose answers are too alike.
 2. If the records as a whole fall short of the minimums, I get a refusal and no groups. Otherwise I get groups.
 3. Every record is in exactly one group.
-4. Every record fits its group's description, and no record fits two descriptions.
+4. Every record fits its group's description, and no record fits two descriptions. That goes for the printed text too.
 5. Records that are equal on all the keys are never separated.
 6. If I'm told that a group can't be split on a key, then it can't, and for the reason that I'm given.
 7. Unless I lower `search_limit`, the search never gives up on 14 categories or fewer.
@@ -23,4 +23,5 @@
 - Groups come in the order of the cuts: the lower side first, or the side with the largest category.
 - The order of the records affects only the positions in `members`.
 - Categories and answers are compared exactly, so "York" and "york" differ. An empty text is a value like any other.
+- A category is printed in quotes, with JSON's escapes, if it's empty, has a blank at either end, or contains the word "or", a comma, a double quote, or a control character, which includes any that breaks or reverses a line. Keys' names are printed as they are.
 - Ranges are as narrow as the members allow, so a new record may fit no description.

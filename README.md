@@ -44,7 +44,7 @@ demo/main.stet is a fuller example. Run it with `stet run demo/main.stet`.
 | `split(records, keys, min_size, variety, search_limit)` | Returns the groups. The last two are optional. If the records as a whole fall short, it fails with `:too_few_records` or `:too_few_answers`. |
 | `fits(record, keys, description)` | Says whether a record fits a description that was made with those keys. |
 
-A group has its `members`, as positions in your list, and a `description`, with a `:range(low, high)` or `:one_of(categories)` for each key. Its `reasons` say, for each key, why it wasn't split further:
+A group has its `members`, as positions in your list, and a `description`, with a `:range(low, high)` or `:one_of(categories)` for each key. When a description is printed, a category that could be misread is put in quotes, as in `shift "day or night" or weekend`. A group's `reasons` say, for each key, why it wasn't split further:
 
 | Obstacle | Meaning |
 |-|-|

@@ -1,4 +1,6 @@
 // What can be said about a group without naming its members.
+import json
+import unicode
 
 // One record's value for one key.
 pub type Value = number(Int) | category(Text)
@@ -18,9 +20,26 @@ pub Extent is Shown {
   fn text(self) -> Text {
     match self {
       :range(low, high) => if low == high { "{low}" } else { "{low} to {high}" }
-      :one_of(categories) => categories.join(" or ")
+      :one_of(categories) => categories.map(category => printed(category)).join(" or ")
     }
   }
+}
+
+// A category is put in quotes if a reader couldn't otherwise tell where it starts and ends.
+fn printed(category: Str) -> Text {
+  is_plain = not category.is_empty()
+    and unicode.trim(category) == category
+    and not category.words().has("or")
+    and not category.chars.any(char => char is ',' | '"' or char.is_unsafe_to_print())
+  if is_plain { return category }
+
+  // JSON's own quoting leaves in some line breaks, and the marks that reverse text.
+  json.quote(category).chars.map(char => escaped(char)).join("")
+}
+
+fn escaped(char: Char) -> Text {
+  if not char.is_unsafe_to_print() { return "{char}" }
+  "{char}".to_utf16().map(unit => `\u` + Int(unit).hex(4)).join("")
 }
 
 // A key's name and a group's extent on it.

@@ -28,6 +28,12 @@ test "a description reads as a line of text" {
   expect "{Description { terms: [] }}" == "all records"
 }
 
+test "only a category that could be misread is put in quotes" {
+  expect "{Extent.one_of(["", "Côte d'Or", "New York", "Portland, OR", "York "])}"
+    == `"" or Côte d'Or or New York or "Portland, OR" or "York "`
+  expect "{Extent.one_of(["a\nb\u{80}\u{2028}\u{202e}"])}" == `"a\nb\u0080\u2028\u202e"`
+}
+
 // Takes a category off the front of a line as a person would. It's either in quotes, or runs to the
 // next " or " or ", ". Without quotes, nobody can see blanks at its ends, or that it's empty.
 fn read_category(edit line: Text) -> Text? {
@@ -66,7 +72,7 @@ fn check_printing(terms: List<List<Text>>) {
 
   printed = "{description}"
   expect read_back(printed) == terms
-  expect not printed.has_controls()
+  expect not printed.chars.any(char => char.is_unsafe_to_print())
 }
 
 // So two descriptions that differ are never printed alike.
