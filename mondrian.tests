@@ -122,6 +122,30 @@ test "a key may span all of Int" {
     == [:range(Int.min_value(), -1), :range(0, Int.max_value())]
 }
 
+data Shift { start: Int, end: Int }
+
+fn start(shift: Shift) -> Int { shift.start }
+fn end(shift: Shift) -> Int { shift.end }
+
+// The first cut leaves the corners of a rectangle, which spans a part of each key's whole range.
+// Returns the position of the key that they're then cut on.
+fn key_that_is_cut(parts: (Int, Int), wholes: (Int, Int)) -> Int {
+  corners = [0, parts.0].flat_map(start => [0, parts.1].map(end => Shift { start, end }))
+  shifts = corners + List.filled(4, Shift { start: wholes.0, end: wholes.1 })
+  groups = split(shifts, [ordered("start", start), ordered("end", end)], min_size: 2)
+  if groups[0].members == [0, 1] { 0 } else { 1 }
+}
+
+test "widths are compared exactly, even for times in nanoseconds" {
+  year = 365 * 24 * 3600 * 1_000_000_000
+  expect key_that_is_cut(parts: (1, year + 1), wholes: (2, 2 * year)) == 1
+
+  // These are as wide, so the first is cut.
+  third = year + each(0..16)
+  expect key_that_is_cut(parts: (1, third), wholes: (3, 3 * third)) == 0
+  expect key_that_is_cut(parts: (third, 1), wholes: (3 * third, 3)) == 0
+}
+
 // These staff make the search try every division of their offices. Each office has an answer of its
 // own, except for the smallest, which has plenty. A side needs an answer for each office, so both
 // need the smallest, and the search only finds that out when it comes to deal it, last of all.
