@@ -103,8 +103,15 @@ fn Cell.of(columns: [Column], take members: List<Size>) -> Cell {
 // Keys that are as wide stay in the caller's order.
 fn widest_first(cell: Cell, whole: Cell) -> List<Size> {
   proved require cell.extents.size == whole.extents.size
+  proved require every key in 0..cell.extents.size { cell.span(key) >= 0 and whole.span(key) >= 0 }
   claim never panics
   claim are_all_keys(result, cell.extents.size)
+  claim every j in 0..result.size {
+    every i in 0..j {
+      is_wider(result[i], result[j], cell, whole)
+        or (result[i] < result[j] and not is_wider(result[j], result[i], cell, whole))
+    }
+  }
 
   keys = List.filled_by(cell.extents.size, key => Size(key))
   keys.sorted_by(key => {
@@ -230,6 +237,19 @@ fn sides(
 
 inline fn separate(members: [Size], goes_first: fn(Size) -> Bool) -> (List<Size>, List<Size>) {
   (members.filter(member => goes_first(member)), members.filter(member => not goes_first(member)))
+}
+
+// Compares two shares as exact fractions. If the whole has one value, a cell's share is 0 out of 1.
+spec fn is_wider(key: Size, other: Size, cell: Cell, whole: Cell) -> Bool {
+  cell.span(key) * max(whole.span(other), 1) > cell.span(other) * max(whole.span(key), 1)
+}
+
+spec fn Cell.span(self, key: Size) -> Int {
+  extent = @extents.get(key) else return 0
+  match extent {
+    :range(low, high) => high - low
+    :one_of(categories) => categories.size - 1
+  }
 }
 
 spec fn are_all_keys(keys: [Size], key_count: Int) -> Bool {
