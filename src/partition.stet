@@ -1,6 +1,7 @@
 // Splits the records again and again, until no group has an acceptable cut.
 part proofs/cells
 
+import u128
 import ./category_cut
 import ./column { Column }
 import ./cut { Cut, is_true, may_outlast }
@@ -113,17 +114,29 @@ fn widest_first(cell: Cell, whole: Cell) -> List<Size> {
     }
   }
 
-  keys = List.filled_by(cell.extents.size, key => Size(key))
-  keys.sorted_by(key => {
-    whole_span = span(whole.extents[key])
-    if whole_span == 0.0 { 0.0 } else { -span(cell.extents[key]) / whole_span }
+  widths = List.filled_by(cell.extents.size, key => Width {
+    part: span(cell.extents[key]),
+    whole: max(span(whole.extents[key]), 1),
   })
+
+  var keys = List.filled_by(widths.size, key => Size(key))
+  keys.sort_with((a, b) => widths[a].exceeds(widths[b]))
+  keys
 }
 
-fn span(extent: Extent) -> F64 {
+// A fraction, since a float would round spans such as times in nanoseconds.
+data Width { part: u64, whole: u64 }
+
+fn Width.exceeds(self, other: Width) -> Bool {
+  claim result == (@part * other.whole > other.part * @whole)
+
+  u128.mul_wide(other.part, @whole).less(u128.mul_wide(@part, other.whole))
+}
+
+fn span(extent: Extent) -> u64 {
   match extent {
-    :range(low, high) => F64(i128(high) - i128(low))
-    :one_of(categories) => F64(categories.size - 1)
+    :range(low, high) => u64(i128(high) - i128(low))
+    :one_of(categories) => u64(categories.size - 1)
   }
 }
 
