@@ -206,3 +206,9 @@ test "a category with the word or in it isn't printed like two categories" {
   expect described(split(staff, by_office(), min_size: 2))
     == [`office "Bath or York"`, "office Bath or York"]
 }
+
+test "a large variety doesn't make an easy division slow" {
+  staff = List.filled_by(200_000, at => Person { age: 30, office: "{at % 4}", answer: "{at}" })
+  groups = split(staff, by_office(), min_size: 1, variety: answers(100_000))
+  expect described(groups) == ["office 0 or 2", "office 1 or 3"]
+}
