@@ -1,0 +1,56 @@
+// Checks that asking for more variety never takes much more time or memory. For few categories and
+// for many, it climbs to the most variety that two groups could have, where the search is hardest.
+import mondrian { Variety }
+import random
+import unix { Process }
+
+data Visit { shop: Int, customer: Int }
+
+fn shop(visit: Visit) -> Text { "shop {visit.shop}" }
+fn customer(visit: Visit) -> Text { "customer {visit.customer}" }
+
+const visit_count = 20_000
+
+// Each is several times what the hardest split needs. CPU time doesn't count a busy machine's
+// waits.
+const most_time = 5s
+const most_megabytes = 100
+
+data Usage { time: Duration, megabytes: Int }
+
+fn usage() -> Usage {
+  :ok(user, system, peak) = Process.resource_usage() else panic("can't measure this process")
+  Usage { time: Duration.from_ms((user + system) / 1000), megabytes: peak / 1_000_000 }
+}
+
+// A customer can only count for both groups if they went to two shops.
+fn most_variety(visits: [Visit]) -> Int {
+  by_customer = visits.group_by(visit => visit.customer).values()
+  by_customer.sum(theirs => min(Set.of(theirs.map(visit => visit.shop)).size, 2)) / 2
+}
+
+fn check(visits: [Visit], at_least: Int) {
+  before = usage()
+  keys = [mondrian.categorical("shop", shop)]
+  groups = mondrian.split(visits, keys, 1, Variety { at_least, answer: customer })
+  after = usage()
+
+  time = after.time - before.time
+  Console.print("  variety {at_least}: {groups.size} groups, {time}, peak {after.megabytes} MB")
+  if time > most_time or after.megabytes > most_megabytes { panic("that split cost too much") }
+}
+
+fn main() {
+  var rng = random.new(1)
+  for shops in [14, 200, 10_000] {
+    for customers in [2000, 20_000, 1_000_000] {
+      Console.print("{shops} shops and {customers} customers")
+      visits = List.filled_by(visit_count, _ => Visit {
+        shop: rng.below(shops),
+        customer: rng.below(customers),
+      })
+
+      for percent in [1, 30, 90, 100] { check(visits, most_variety(visits) * percent / 100) }
+    }
+  }
+}
