@@ -4,16 +4,17 @@ import mondrian { Variety }
 import random
 import unix { Process }
 
-data Visit { shop: Int, customer: Int }
+data Visit { shop: Int, customer: Int, day: Int = 0 }
 
 fn shop(visit: Visit) -> Text { "shop {visit.shop}" }
 fn customer(visit: Visit) -> Text { "customer {visit.customer}" }
+fn day(visit: Visit) -> Int { visit.day }
 
 const visit_count = 20_000
 
 // Each is several times what the hardest split needs. CPU time doesn't count a busy machine's
 // waits.
-const most_time = 5s
+const most_time = 3s
 const most_megabytes = 100
 
 data Usage { time: Duration, megabytes: Int }
@@ -30,8 +31,11 @@ fn most_variety(visits: [Visit]) -> Int {
 }
 
 fn check(visits: [Visit], at_least: Int) {
+  // The day is never cut. It's here because `split` is only proved in a program with both kinds of
+  // key.
+  keys = [mondrian.categorical("shop", shop), mondrian.ordered("day", day)]
+
   before = usage()
-  keys = [mondrian.categorical("shop", shop)]
   groups = mondrian.split(visits, keys, 1, Variety { at_least, answer: customer })
   after = usage()
 
@@ -53,4 +57,12 @@ fn main() {
       for percent in [1, 30, 90, 100] { check(visits, most_variety(visits) * percent / 100) }
     }
   }
+
+  // Each side is one customer short until the last shop, which only one can have. So the search
+  // backs up through all the others, and finds every deal to be one that it has tried.
+  Console.print("many shops with nobody new")
+  regulars = List.filled_by(2 * visit_count, at => Visit { shop: at % 2, customer: at / 2 })
+  others = List.filled_by(3 * visit_count, at => Visit { shop: 2 + at / 3, customer: 0 })
+  last = [-1, -2].map(customer => Visit { shop: -1, customer })
+  check(regulars + others + last, visit_count + 1)
 }

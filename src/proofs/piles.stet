@@ -51,7 +51,7 @@ spec fn answers_in(piles: [Pile]) -> [Text] {
   }
 
   pile = piles.first() else return []
-  pile.answers + answers_in(piles[1..]).filter(answer => not pile.answers.has(answer))
+  pile.answers.value + answers_in(piles[1..]).filter(answer => not pile.answers.has(answer))
 }
 
 spec fn are_enough(piles: [Pile], size: Int, variety: Int) -> Bool {

@@ -71,7 +71,12 @@ spec fn deepest(moves: [Move], cut: Cut, piles: [Pile]) -> Int {
 
 // Every acceptable cut finishes one of the waiting moves. If it also finishes a deal that has been
 // tried, it finishes a deeper move, which is why that deal needn't be tried again.
-spec fn nothing_is_missed(moves: [Move], tried: Set<Deal>, start: Deal, piles: [Pile]) -> Bool {
+spec fn nothing_is_missed(
+  moves: [Move],
+  tried: Map<Outline, Deal>,
+  start: Deal,
+  piles: [Pile],
+) -> Bool {
   opaque
 
   every cut: Cut {
@@ -81,8 +86,10 @@ spec fn nothing_is_missed(moves: [Move], tried: Set<Deal>, start: Deal, piles: [
         and start.is_finished_by(cut, piles) {
       depth > 0
     })
-      and every deal: Deal {
-        if tried.has(deal) and deal.is_finished_by(cut, piles) { depth > deal.dealt }
+      and every outline: Outline {
+        if tried.get(outline) is some(deal) and deal.is_finished_by(cut, piles) {
+          depth > deal.dealt
+        }
       }
   }
 }
@@ -90,14 +97,32 @@ spec fn nothing_is_missed(moves: [Move], tried: Set<Deal>, start: Deal, piles: [
 proof fn skipping_misses_nothing(
   moves: [Move],
   move: Move,
-  tried: Set<Deal>,
+  tried: Map<Outline, Deal>,
   start: Deal,
   piles: [Pile],
 ) {
   require nothing_is_missed(moves + [move], tried, start, piles)
-  require tried.has(move.deal) or every cut: Cut { not move.deal.is_finished_by(cut, piles) }
+  require every cut: Cut { not move.deal.is_finished_by(cut, piles) }
   claim nothing_is_missed(moves, tried, start, piles)
 
+  prove every cut: Cut {
+    deepest(moves + [move], cut, piles) == deepest(moves, cut, piles)
+  }
+}
+
+proof fn repeating_misses_nothing(
+  moves: [Move],
+  move: Move,
+  outline: Outline,
+  tried: Map<Outline, Deal>,
+  start: Deal,
+  piles: [Pile],
+) {
+  require nothing_is_missed(moves + [move], tried, start, piles)
+  require tried.get(outline) is some(earlier) and move.deal.includes(earlier)
+  claim nothing_is_missed(moves, tried, start, piles)
+
+  repeat_has_no_new_prospects(move.deal, tried[outline], piles)
   prove every cut: Cut {
     deepest(moves + [move], cut, piles) == deepest(moves, cut, piles)
   }
@@ -108,14 +133,14 @@ proof fn branching_misses_nothing(
   move: Move,
   one: Move,
   other: Move,
-  tried_before: Set<Deal>,
-  tried: Set<Deal>,
+  tried_before: Map<Outline, Deal>,
+  tried: Map<Outline, Deal>,
   start: Deal,
   piles: [Pile],
 ) {
   require nothing_is_missed(moves + [move], tried_before, start, piles)
-  require every deal: Deal {
-    tried.has(deal) == (tried_before.has(deal) or deal == move.deal)
+  require every outline: Outline {
+    tried.get(outline) == tried_before.get(outline) or tried.get(outline) == move.deal
   }
 
   require move.deal.dealt < piles.size, one.went_first != other.went_first
