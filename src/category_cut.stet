@@ -432,7 +432,6 @@ fn deal(piles: [Pile], size: Minimum, variety: Minimum, search_limit: Size) -> L
 
     pile = piles.get(move.deal.dealt) else {
       proof path_is_a_cut(piles, path.goes_first)
-      prove divides(:among(dealt_first(piles, path.goes_first)), piles, size, variety)
       return path.goes_first
     }
 

@@ -159,7 +159,6 @@ proof fn fewer_answers_have_fewer_new(side: Needs, few: [Text], many: [Text]) {
   claim side.count_new(few) <= side.count_new(many)
 
   new_answers = few.filter(answer => not side.has(answer))
-  prove has_no_repeats(new_answers)
   part_is_no_larger(new_answers, many.filter(answer => not side.has(answer)))
 }
 
@@ -266,12 +265,13 @@ proof fn move_stays_in_bounds(earlier: Move, move: Move, stock: Stock, piles: [P
 
   claim move.is_in_bounds(piles)
 
-  prove rest[1..] == piles[move.deal.dealt..]
   if move.went_first {
     getting_keeps_count(earlier.deal.first, move.deal.first, rest)
     missing_keeps_count(earlier.deal.second, move.deal.second, last_chances, rest)
   } else {
-    missing_keeps_count(earlier.deal.first, move.deal.first, last_chances, rest)
     getting_keeps_count(earlier.deal.second, move.deal.second, rest)
+
+    // The side that misses the pile is counted in the same way, whichever it is.
+    missing_keeps_count(earlier.deal.first, move.deal.first, last_chances, rest)
   }
 }
