@@ -2,8 +2,10 @@
 
 ## Open questions
 - **What are a group's "shared categories"?** We take them to be the categories that its members have between them, as in "office Bath or York". Writing "any office" for a mixed group would let a record fit two descriptions.
-- **What is "variety"?** We take it to be the number of different answers in a group. Nine people who say yes and one who says no have a variety of 2.
-- **Must a group be split whenever it can be?** Finding a division of categories with enough variety on both sides is NP-hard, so that search has a limit, which the caller can raise. A group that reaches it is still valid, and its reason is `:gave_up`.
+- **What is "variety"?** We take it to be the number of different answers in a group. Nine people who say yes and one who says no have a variety of 2, so a published group can still show how nearly everybody in it answered. The alternative is a limit on the commonest answer's share.
+- **Must a group be split whenever it can be?** Finding a division of categories with enough variety on both sides is NP-hard, so that search has a limit, which the caller can raise. A group that reaches it is still valid, and its reason is `:gave_up`. With 100,000 records, 5,000 categories and a variety of 20 out of 30 answers, that was 172 of 2,654 groups. A hundred times the limit gave 5% more groups, and took 31 seconds in place of 1.
+- **How near the middle must a division of categories be, with variety?** We take the first acceptable one that the search finds. Take offices of 30, 30, 30, 29 and 1, in that order by name, where the second and fourth say no and the rest say yes. With a variety of 2 they're divided into 89 and 31, though 60 and 60 would do. The alternative is to search on for a more even one, which is slower.
+- **Should `fits` check the keys' names?** It matches keys to terms by position, so the right keys in another order give a wrong answer with no warning. The alternative is to panic if a name differs, which would stop a caller from relabelling a description.
 
 ## Rules that must always hold
 1. Nobody is shown in a group that's too small, or whose answers are too alike.

@@ -42,7 +42,7 @@ demo/main.stet is a fuller example. Run it with `stet run demo/main.stet`.
 | `ordered(name, f)` | Makes a key from a named function that returns an Int. Give a date as a day number, and 2.5 years as 30 months. |
 | `categorical(name, f)` | Makes a key from a named function that returns a Text. |
 | `split(records, keys, min_size, variety, search_limit)` | Returns the groups. The last two are optional. If the records as a whole fall short, it fails with `:too_few_records` or `:too_few_answers`. |
-| `fits(record, keys, description)` | Says whether a record fits a description that was made with those keys. |
+| `fits(record, keys, description)` | Says whether a record fits a description that was made with those keys. Give them in the same order, since their names aren't checked. |
 
 A group has its `members`, as positions in your list, and a `description`, with a `:range(low, high)` or `:one_of(categories)` for each key. When a description is printed, a category that could be misread is put in quotes, as in `shift "day or night" or weekend`. A group's `reasons` say, for each key, why it wasn't split further:
 
@@ -58,10 +58,11 @@ Each group is cut on the widest key that has an acceptable cut. A key's width is
 
 An ordered key is cut as near its median as the minimums allow. Categories are dealt out largest first, each to the smaller side, and if a side then falls short, the smallest ones are moved first. Unless you ask for variety, the larger side is at most a sixth bigger than in the most even division.
 
-A million records with three keys took 4 seconds, and 17 when each had a category of its own.
+A million records with three keys took 3 seconds, and 20 when each had a category of its own.
 
 ## Before you publish
 - Publish descriptions and totals. Keep `members` and `reasons` to yourself, since a reason can hint at the answers.
+- Keep a refusal to yourself too. It says how many records or different answers there are, so it can show that everybody gave the same one.
 - A description names values that its members really have, so "age 47 to 60" shows that somebody is 60.
 - The minimums hold for one breakdown. Two breakdowns of the same people can be compared to single somebody out.
 
@@ -69,22 +70,24 @@ A million records with three keys took 4 seconds, and 17 when each had a categor
 `split` always ends, and never panics. It refuses a request exactly when the records as a whole fall short of the minimums. Otherwise it returns groups, and:
 - Every group meets the minimums.
 - Every record is in exactly one group, and fits that group's description.
-- No record fits two descriptions, even a record that wasn't among those that were split.
+- No record fits two descriptions, even a record that wasn't among those that were split. This is about their ranges and lists. Printing them is only tested.
 - Records that are equal on all the keys are in the same group.
 - Every group has a reason for each key. `:one_value`, `:too_small` and `:too_alike` mean just what the table says, of every possible cut. So a group can't be split any further, unless a reason is `:gave_up`.
 - With the default `search_limit` or a higher one, `:gave_up` is only given for a key on which the group has more than 14 categories.
 
-It's also proved that the cut that's found for an ordered key is the most even of the acceptable ones. src/cut.stet defines a cut and a true reason.
+It's also proved that a group's keys are ranked widest first, with ties in your order, and that the cut that's found for an ordered key is the most even of the acceptable ones. src/cut.stet defines a cut and a true reason.
 
 **Where the proofs stop:**
 - They suppose that your key and answer functions return, that memory lasts, and that Stet's standard library is right. They don't say how long a call takes.
-- They're checked for records of type Int, with any key functions, and for the records of the demo and the large test. The package only passes a record to your functions, and never looks inside one.
+- They're checked for records of type Int, with any key functions, and for the records of the demo and the scripts in test/. The package only passes a record to your functions, and never looks inside one.
 - The claims use the package's own code for reading a key's value, and for saying whether a range or a list has it. Those few lines are only tested.
 
 **Only tested:**
-- Which key is cut, which division of categories is taken, how ties are broken, and the order of groups and members. Tests compare these with a plain version, on up to 14 categories.
-- That a division is within a sixth of the most even one, on up to 21 categories. With variety, there's no such promise.
+- That the first key in the ranking that can be cut is the one that's cut, which division of categories is taken, how ties between cuts are broken, and the order of groups and members. Tests compare these with a plain version, on up to 14 categories.
+- That a division is within a sixth of the most even one, on up to 21 categories. With variety, there's no such promise, and 120 records can be divided into 89 and 31 where 60 and 60 would do.
 - That the search stops at `search_limit`, and that with more than 14 categories it doesn't give up before then.
-- That the order of the records doesn't matter, that descriptions are as narrow as they can be, the numbers in a refusal, and the printed text.
+- That a large variety doesn't take much more time or memory than a small one, up to a variety of 20,000.
+- That a description's categories can be read back from its printed text, so that different groups are printed differently.
+- That the order of the records doesn't matter, that descriptions are as narrow as they can be, the numbers in a refusal, and the rest of the printed text.
 
-`stet add` reports a `panic`, some guards and a loop that may not end, since it doesn't read the claims, which rule them all out for `split`. The panic is a second count of each cut's sides, kept as a safeguard. `fits` does panic if it's given more or fewer keys than the description has terms. Your program's first `stet prove` repeats much of the package's proof, which took 20 seconds on four cores.
+`stet add` reports a `panic`, some guards and a loop that may not end, since it doesn't read the claims, which rule them all out for `split`. The panic is a second count of each cut's sides, kept as a safeguard. `fits` does panic if it's given more or fewer keys than the description has terms. Your program's first `stet prove` repeats much of the package's proof, which took 30 seconds on four cores.
