@@ -1,0 +1,105 @@
+// Checks how `fits` pairs keys with terms, from outside the package.
+import mondrian { Description, Key, Term, categorical, fits, ordered }
+import sim
+import tasks
+
+data Person { age: Int, months: Int = 0, office: Text = "York" }
+
+fn age(person: Person) -> Int { person.age }
+fn months(person: Person) -> Int { person.months }
+fn office(person: Person) -> Text { person.office }
+
+fn age_and_months() -> List<Key<Person>> { [ordered("age", age), ordered("months", months)] }
+
+// Each of these four has the age that another has as months of service.
+fn descriptions_by(keys: [Key<Person>]) -> List<Description> {
+  staff = [(24, 50), (30, 60), (50, 24), (60, 30)].map(((age, months)) => Person { age, months })
+  mondrian.split(staff, keys, min_size: 2).map(group => group.description)
+}
+
+fn fits_each(person: Person, keys: [Key<Person>], descriptions: [Description]) -> List<Bool> {
+  descriptions.map(description => fits(person, keys, description))
+}
+
+fn does_panic(person: Person, keys: [Key<Person>], description: Description) -> Bool {
+  sim.allow_panics(1)
+  _ = tasks.isolated(() => fits(person, keys, description)) catch stop {
+    return stop.reason is :panic
+  }
+
+  false
+}
+
+test "a record fits the same group whichever key is listed first" {
+  descriptions = descriptions_by(age_and_months())
+  expect descriptions.map(description => "{description}")
+    == ["age 24 to 30, months 50 to 60", "age 50 to 60, months 24 to 30"]
+
+  for keys in [age_and_months(), age_and_months().reversed()] {
+    expect fits_each(Person { age: 24, months: 50 }, keys, descriptions) == [true, false]
+    expect fits_each(Person { age: 60, months: 30 }, keys, descriptions) == [false, true]
+    expect fits_each(Person { age: 27, months: 55 }, keys, descriptions) == [true, false]
+    expect fits_each(Person { age: 27, months: 27 }, keys, descriptions) == [false, false]
+  }
+}
+
+test "keys of different kinds can be listed in another order" {
+  staff = [
+    (24, "York"),
+    (52, "Leeds"),
+    (31, "York"),
+    (47, "Bath"),
+    (28, "York"),
+    (60, "Leeds"),
+  ].map(((age, office)) => Person { age, office })
+  keys = [ordered("age", age), categorical("office", office)]
+  descriptions = mondrian.split(staff, keys, min_size: 3).map(group => group.description)
+  expect descriptions.map(description => "{description}")
+    == ["age 24 to 31, office York", "age 47 to 60, office Bath or Leeds"]
+
+  expect fits_each(Person { age: 24, office: "York" }, keys.reversed(), descriptions)
+    == [true, false]
+  expect fits_each(Person { age: 24, office: "Bath" }, keys.reversed(), descriptions)
+    == [false, false]
+}
+
+test "keys that share a name go with its terms in order" {
+  by_age = ordered("n", age)
+  by_office = categorical("office", office)
+  by_months = ordered("n", months)
+  descriptions = descriptions_by([by_age, by_office, by_months])
+  expect descriptions.map(description => "{description}")
+    == ["n 24 to 30, office York, n 50 to 60", "n 50 to 60, office York, n 24 to 30"]
+
+  person = Person { age: 24, months: 50 }
+  expect fits_each(person, [by_office, by_age, by_months], descriptions) == [true, false]
+  expect fits_each(person, [by_office, by_months, by_age], descriptions) == [false, true]
+}
+
+test "a relabelled description takes keys with the new names" {
+  var first = copy descriptions_by(age_and_months())[0]
+  first.terms[0].key = "years"
+  first.terms[1].key = "service"
+  expect "{first}" == "years 24 to 30, service 50 to 60"
+
+  person = Person { age: 24, months: 50 }
+  expect fits(person, [ordered("service", months), ordered("years", age)], first)
+  expect does_panic(person, age_and_months(), first)
+}
+
+test "the wrong keys panic, even for a record that fails on another term" {
+  first = descriptions_by(age_and_months())[0]
+  person = Person { age: each(24, 99), months: 50 }
+  by_age = ordered("age", age)
+  expect does_panic(person, [by_age, ordered("Months", months)], first)
+  expect does_panic(person, [by_age, categorical("months", office)], first)
+  expect does_panic(person, [by_age], first)
+  expect does_panic(person, [by_age, by_age], first)
+  expect does_panic(person, age_and_months() + [categorical("office", office)], first)
+}
+
+test "with no keys, any record fits" (person: Person) {
+  descriptions = descriptions_by([])
+  expect descriptions.map(description => "{description}") == ["all records"]
+  expect fits_each(person, [], descriptions) == [true]
+}
