@@ -68,6 +68,10 @@ pub fn split<Record>(
     every group in result { is_acceptable(group.members, records, min_size, variety) }
   }
 
+  claim if succeeds {
+    every group in result { are_named_in_order(keys, group.description.terms) }
+  }
+
   claim if succeeds { each_is_in_one_group(records.size, result) }
   claim if succeeds { each_fits_its_group(records, keys, result) }
   claim if succeeds { none_fits_two(keys, result) }
@@ -110,9 +114,29 @@ pub fn split<Record>(
 // records that were split.
 pub fn fits<Record>(record: Record, keys: [Key<Record>], description: Description) -> Bool {
   require keys.size == description.terms.size
-  claim result == is_fit(record, keys, description)
+
+  // There's only an answer if the keys are the description's.
+  claim pair_off(keys, description.terms)
+  claim result == is_fit_by_name(record, keys, description.terms)
+
+  // So the claims on `split` also say how this answers, for the keys that made a description.
+  claim if are_named_in_order(keys, description.terms) {
+    result == is_fit(record, keys, description)
+  }
 
   every at, term in description.terms { covers(term.extent, keys[at].value(record)) }
+}
+
+// If the keys have different names, their order never changes what `fits` says.
+pub proof fn key_order_is_ignored<Record>(
+  record: Record,
+  keys: [Key<Record>],
+  shuffled: [Key<Record>],
+  description: Description,
+) {
+  require keys.all_distinct(key => key.name), is_permutation(keys, shuffled)
+  require keys.size == description.terms.size
+  claim fits(record, keys, description) == fits(record, shuffled, description)
 }
 
 fn Key.value(self, record: Record) -> Value {
@@ -176,7 +200,7 @@ fn group_of<Record>(leaf: Leaf, keys: [Key<Record>]) -> Group {
   Group { members: leaf.cell.members, description: Description { terms }, reasons }
 }
 
-// The claims on `split` are written in these terms, which are never compiled.
+// The claims on `split` and `fits` are written in these terms, which are never compiled.
 
 spec fn is_acceptable<Record>(
   members: [Size],
@@ -193,6 +217,37 @@ spec fn is_acceptable<Record>(
 spec fn is_fit<Record>(record: Record, keys: [Key<Record>], description: Description) -> Bool {
   description.terms.size == keys.size
     and every at, key in keys { covers(description.terms[at].extent, key.value(record)) }
+}
+
+spec fn are_named_in_order<Record>(keys: [Key<Record>], terms: [Term]) -> Bool {
+  keys.size == terms.size and every at, term in terms { keys[at].name == term.key }
+}
+
+// The first key of a name goes with the first term of that name, and so on.
+spec fn are_paired<Record>(keys: [Key<Record>], key_at: Int, terms: [Term], term_at: Int) -> Bool {
+  key = keys.get(key_at) else return false
+  term = terms.get(term_at) else return false
+  key.name == term.key
+    and keys[..key_at].count(other => other.name == term.key)
+      == terms[..term_at].count(other => other.key == term.key)
+}
+
+// There are as many keys as terms, and each term is paired with a key of its kind.
+spec fn pair_off<Record>(keys: [Key<Record>], terms: [Term]) -> Bool {
+  keys.size == terms.size and every term_at, term in terms {
+    any key_at, key in keys {
+      are_paired(keys, key_at, terms, term_at)
+        and (key.reader is :number(_)) == (term.extent is :range(_, _))
+    }
+  }
+}
+
+spec fn is_fit_by_name<Record>(record: Record, keys: [Key<Record>], terms: [Term]) -> Bool {
+  every term_at, term in terms {
+    every key_at, key in keys {
+      if are_paired(keys, key_at, terms, term_at) { covers(term.extent, key.value(record)) }
+    }
+  }
 }
 
 // The groups have no other members, either.

@@ -1,5 +1,6 @@
 // Checks how `fits` pairs keys with terms, from outside the package.
 import mondrian { Description, Key, Term, categorical, fits, ordered }
+import random
 import sim
 import tasks
 
@@ -21,9 +22,9 @@ fn fits_each(person: Person, keys: [Key<Person>], descriptions: [Description]) -
   descriptions.map(description => fits(person, keys, description))
 }
 
-fn does_panic(person: Person, keys: [Key<Person>], description: Description) -> Bool {
+fn does_panic<Record>(record: Record, keys: [Key<Record>], description: Description) -> Bool {
   sim.allow_panics(1)
-  _ = tasks.isolated(() => fits(person, keys, description)) catch stop {
+  _ = tasks.isolated(() => fits(record, keys, description)) catch stop {
     return stop.reason is :panic
   }
 
@@ -102,4 +103,73 @@ test "with no keys, any record fits" (person: Person) {
   descriptions = descriptions_by([])
   expect descriptions.map(description => "{description}") == ["all records"]
   expect fits_each(person, [], descriptions) == [true]
+}
+
+// With only three names, keys often share one.
+const names: List<Text> = ["a", "A", ""]
+
+type NameNumber = Int where 0 <= it <= 2
+
+data Field { name: NameNumber, is_ordered: Bool }
+data Row { values: List<Int> }
+
+fn number_at(row: Row, at: Int) -> Int { row.values[at] }
+fn category_at(row: Row, at: Int) -> Text { "{row.values[at]}" }
+
+// Lists the fields' keys in any order that leaves those of the same name in theirs.
+fn shuffled_keys(fields: [Field], seed: u64) -> List<Key<Row>> {
+  var order = fields.map(field => field.name), rng = random.new(seed)
+  rng.shuffle(edit order)
+
+  var unlisted = List.filled_by(fields.size, at => at).group_by(at => fields[at].name)
+  order.map(name => {
+    at = unlisted[name].remove(0)
+    if fields[at].is_ordered {
+      ordered(names[name], number_at(_, at))
+    } else {
+      categorical(names[name], category_at(_, at))
+    }
+  })
+}
+
+// Each field has a different value, so the row only fits if every term gets its own key.
+fn row_of(fields: [Field]) -> Row { Row { values: List.filled_by(fields.size, at => at) } }
+
+fn description_of(fields: [Field]) -> Description {
+  Description {
+    terms: List.filled_by(fields.size, at => Term {
+      key: names[fields[at].name],
+      extent: if fields[at].is_ordered { :range(at, at) } else { :one_of(["{at}"]) },
+    }),
+  }
+}
+
+test "every term is checked with its own key, in any order" (fields: List<Field>, seed: u64) {
+  keys = shuffled_keys(fields, seed)
+  description = description_of(fields)
+  expect fits(row_of(fields), keys, description)
+
+  for at in 0..fields.size {
+    var misfit = row_of(fields)
+    misfit.values[at] = -1
+    expect not fits(misfit, keys, description)
+  }
+}
+
+fn each_list_of_fields(size: Size) -> List<Field> {
+  List.filled_by(size, _ => Field { name: each(0, 1), is_ordered: each(true, false) })
+}
+
+test "there's an answer exactly when the names and kinds pair off" {
+  described = each_list_of_fields(each(0..=3))
+  given = each_list_of_fields(each(0..=3))
+  keys = shuffled_keys(given, seed: 0)
+  misfit = Row { values: [-1, -1, -1] }
+
+  // The sort is stable, so it lines up the fields of each name.
+  if given.sorted_by(field => field.name) == described.sorted_by(field => field.name) {
+    expect fits(misfit, keys, description_of(described)) == described.is_empty()
+  } else {
+    expect does_panic(misfit, keys, description_of(described))
+  }
 }
