@@ -110,8 +110,11 @@ pub fn split<Record>(
   groups
 }
 
-// Whether a record fits a description that was made with these keys. It needn't be one of the
-// records that were split.
+// Whether a record fits a description. It needn't be one of the records that were split.
+//
+// Each term is checked with the key of the same name, and keys that share a name go with its terms
+// in order. Whatever the record is, this panics unless they pair off one to one, with an ordered
+// key for each range and a categorical key for each list.
 pub fn fits<Record>(record: Record, keys: [Key<Record>], description: Description) -> Bool {
   require keys.size == description.terms.size
 
@@ -124,10 +127,51 @@ pub fn fits<Record>(record: Record, keys: [Key<Record>], description: Descriptio
     result == is_fit(record, keys, description)
   }
 
-  every at, term in description.terms { covers(term.extent, keys[at].value(record)) }
+  terms = description.terms
+
+  // The keys are usually in the terms' order, and then there's no need to search for them.
+  if every at, term in terms { keys[at].name == term.key and keys[at].suits(term.extent) } {
+    proof names_in_order_pair_by_position(keys, terms)
+
+    // This saves the prover a long search for each term's key.
+    prove every at in 0..terms.size { has_key_of_its_kind(keys, terms, at) } by {
+      prove are_paired(keys, at, terms, at)
+    }
+
+    return every at, term in terms { covers(term.extent, keys[at].value(record)) }
+  }
+
+  // Every term is paired first, so that a record that fails on one can't hide a wrong key.
+  paired = List.filled_by(terms.size, at => position_of_key(keys, terms, at))
+  every at, term in terms { covers(term.extent, keys[paired[at]].value(record)) }
 }
 
-// If the keys have different names, their order never changes what `fits` says.
+// Finds the key that goes with one term. It panics if there's none, or it's of the wrong kind.
+fn position_of_key<Record>(keys: [Key<Record>], terms: [Term], term_at: Size) -> Size {
+  require term_at < terms.size
+  claim every key_at: Int {
+    are_paired(keys, key_at, terms, term_at) == (key_at == result)
+  }
+
+  claim result < keys.size and has_key_of_its_kind(keys, terms, term_at)
+
+  term = terms[term_at]
+  var to_skip = terms[..term_at].count(other => other.key == term.key)
+  for key_at, key in keys {
+    if key.name != term.key { continue }
+    if to_skip == 0 {
+      if not key.suits(term.extent) { panic("the key {key.name} is the wrong kind for its term") }
+      return key_at
+    }
+
+    to_skip -= 1
+  }
+
+  panic("the term {term.key} has no key of its own")
+}
+
+// If the keys have different names, their order changes neither whether they pair off with the
+// terms, nor what `fits` answers.
 pub proof fn key_order_is_ignored<Record>(
   record: Record,
   keys: [Key<Record>],
@@ -136,7 +180,22 @@ pub proof fn key_order_is_ignored<Record>(
 ) {
   require keys.all_distinct(key => key.name), is_permutation(keys, shuffled)
   require keys.size == description.terms.size
-  claim fits(record, keys, description) == fits(record, shuffled, description)
+  claim pair_off(keys, description.terms) == pair_off(shuffled, description.terms)
+  claim if fits(record, keys, description) returns answer {
+    if fits(record, shuffled, description) returns other { answer == other }
+  }
+
+  permutation_distinct(keys, shuffled, key => key.name)
+  permutation_has_same_items(keys, shuffled)
+  distinct_names_pair_by_name(keys, description.terms)
+  distinct_names_pair_by_name(shuffled, description.terms)
+}
+
+fn Key.suits(self, extent: Extent) -> Bool {
+  match @reader {
+    :number(_) => extent is :range(_, _)
+    :category(_) => extent is :one_of(_)
+  }
 }
 
 fn Key.value(self, record: Record) -> Value {
@@ -225,6 +284,8 @@ spec fn are_named_in_order<Record>(keys: [Key<Record>], terms: [Term]) -> Bool {
 
 // The first key of a name goes with the first term of that name, and so on.
 spec fn are_paired<Record>(keys: [Key<Record>], key_at: Int, terms: [Term], term_at: Int) -> Bool {
+  opaque
+
   key = keys.get(key_at) else return false
   term = terms.get(term_at) else return false
   key.name == term.key
@@ -232,14 +293,19 @@ spec fn are_paired<Record>(keys: [Key<Record>], key_at: Int, terms: [Term], term
       == terms[..term_at].count(other => other.key == term.key)
 }
 
-// There are as many keys as terms, and each term is paired with a key of its kind.
-spec fn pair_off<Record>(keys: [Key<Record>], terms: [Term]) -> Bool {
-  keys.size == terms.size and every term_at, term in terms {
-    any key_at, key in keys {
-      are_paired(keys, key_at, terms, term_at)
-        and (key.reader is :number(_)) == (term.extent is :range(_, _))
-    }
+spec fn has_key_of_its_kind<Record>(keys: [Key<Record>], terms: [Term], term_at: Int) -> Bool {
+  opaque
+
+  term = terms.get(term_at) else return false
+  any key_at, key in keys {
+    are_paired(keys, key_at, terms, term_at)
+      and (key.reader is :number(_)) == (term.extent is :range(_, _))
   }
+}
+
+// No key goes with two terms, so if there are as many of each, none is left over.
+spec fn pair_off<Record>(keys: [Key<Record>], terms: [Term]) -> Bool {
+  keys.size == terms.size and every at in 0..terms.size { has_key_of_its_kind(keys, terms, at) }
 }
 
 spec fn is_fit_by_name<Record>(record: Record, keys: [Key<Record>], terms: [Term]) -> Bool {
@@ -368,4 +434,24 @@ proof fn groups_keep_the_members(leaves: [Leaf], groups: [Group], everyone: [Siz
 
   // Each position starts out listed once.
   prove every position: Size { everyone.count_of(position) == Int(position < everyone.size) }
+}
+
+proof fn names_in_order_pair_by_position<Record>(keys: [Key<Record>], terms: [Term]) {
+  require are_named_in_order(keys, terms)
+  claim every term_at in 0..terms.size {
+    every key_at in 0..keys.size {
+      are_paired(keys, key_at, terms, term_at) == (key_at == term_at)
+    }
+  }
+}
+
+// A key with a name of its own goes with the first term of that name, wherever it's listed.
+proof fn distinct_names_pair_by_name<Record>(keys: [Key<Record>], terms: [Term]) {
+  require keys.all_distinct(key => key.name)
+  claim every term_at, term in terms {
+    every key_at, key in keys {
+      are_paired(keys, key_at, terms, term_at)
+        == (key.name == term.key and terms[..term_at].count(other => other.key == term.key) == 0)
+    }
+  }
 }

@@ -99,6 +99,15 @@ test "the wrong keys panic, even for a record that fails on another term" {
   expect does_panic(person, age_and_months() + [categorical("office", office)], first)
 }
 
+fn unknown_months(_person: Person) -> Int { panic("this key shouldn't be read") }
+
+test "keys are read in the order of the terms, until the record fails on one" {
+  first = descriptions_by(age_and_months())[0]
+  keys = [ordered("age", age), ordered("months", unknown_months)]
+  expect not fits(Person { age: 99 }, keys, first)
+  expect not fits(Person { age: 99 }, keys.reversed(), first)
+}
+
 test "with no keys, any record fits" (person: Person) {
   descriptions = descriptions_by([])
   expect descriptions.map(description => "{description}") == ["all records"]
