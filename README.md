@@ -68,6 +68,7 @@ A million records with three keys took 3 seconds, and 20 when each had a categor
 - Publish descriptions and totals. Keep `members` and `reasons` to yourself, since a reason can hint at the answers.
 - Keep a refusal to yourself too. It says how many records or different answers there are, so it can show that everybody gave the same one.
 - A description names values that its members really have, so "age 47 to 60" shows that somebody is 60.
+- Variety only counts different answers. A group of nine yes and one no has a variety of 2, so it can still show how nearly everybody in it answered.
 - The minimums hold for one breakdown. Two breakdowns of the same people can be compared to single somebody out.
 
 ## What's proved
