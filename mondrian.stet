@@ -134,9 +134,7 @@ pub fn fits<Record>(record: Record, keys: [Key<Record>], description: Descriptio
     proof names_in_order_pair_by_position(keys, terms)
 
     // This saves the prover a long search for each term's key.
-    prove every at in 0..terms.size { has_key_of_its_kind(keys, terms, at) } by {
-      prove are_paired(keys, at, terms, at)
-    }
+    prove every at in 0..terms.size { has_key_of_its_kind(keys, terms, at) }
 
     return every at, term in terms { covers(term.extent, keys[at].value(record)) }
   }
@@ -185,8 +183,6 @@ pub proof fn key_order_is_ignored<Record>(
     if fits(record, shuffled, description) returns other { answer == other }
   }
 
-  permutation_distinct(keys, shuffled, key => key.name)
-  permutation_has_same_items(keys, shuffled)
   distinct_names_pair_by_name(keys, description.terms)
   distinct_names_pair_by_name(shuffled, description.terms)
 }
