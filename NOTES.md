@@ -1,7 +1,7 @@
 # Notes
 
 ## Open questions
-- **Must `fits` name the key that's at fault in a release too?** Stet only prints a panic's values in a test or a development build, so any other build says what's wrong without the name. The alternative is to log the name first. But then no program that calls `fits` would build until it granted this package `may use Log`, and the package needs no grants today.
+None.
 
 ## Rules that must always hold
 1. Nobody is shown in a group that's too small, or whose answers are too alike.
@@ -9,10 +9,13 @@
 3. Every record is in exactly one group.
 4. Every record fits its group's description, and no record fits two descriptions. That goes for the printed text too.
 5. Records that are equal on all the keys are never separated.
-6. If I'm told that a group can't be split on a key, then it can't, and for the reason that I'm given.
-7. Unless I lower `search_limit`, the search never gives up on 14 categories or fewer.
+6. If I'm told that a group can't be split on a key, then it can't, and for the reason that I'm given. On a banded or a nested key, that speaks only of the cuts that the key allows.
+7. Unless I lower `search_limit`, the search never gives up on 14 categories or fewer. On a nested key, those are the categories at the level that's being cut.
 8. If my keys have different names, the order in which I list them never changes what `fits` says.
-9. If my keys' names or kinds aren't those of the description, I never get a yes or a no.
+9. If my keys' names or kinds aren't those of the description, I never get a yes or a no. Banded and ordered keys count as one kind, and a nested key is only right for a term from a nested key with as many levels.
+10. Changing a record's number within its band changes no group, description or reason, unless another key or the answer reads that number.
+11. A nested key never divides a country's offices while their group still spans two countries, and likewise at every level.
+12. The package needs no grants. So a release of `fits` needn't name the key that's at fault.
 
 ## Other rules
 - A group's shared categories are those that its members have between them, as in "office Bath or York".
@@ -25,6 +28,12 @@
 - Groups come in the order of the cuts: the lower side first, or the side with the largest category.
 - The order of the records affects only the positions in `members`.
 - Categories and answers are compared exactly, so "York" and "york" differ. An empty text is a value like any other.
-- A category is printed in quotes, with JSON's escapes, if it's empty, has a blank at either end, or contains the word "or", a comma, a double quote, or a control character, which includes any that breaks or reverses a line. Keys' names are printed as they are.
-- Ranges are as narrow as the members allow, so a new record may fit no description.
-- `fits` calls no key's function until every term is paired. It then calls them in the order of the terms, and stops at the first that the record fails.
+- A category is printed in quotes, with JSON's escapes, if it's empty, has a blank at either end, or contains the word "or", a comma, a double quote, or a control character, which includes any that breaks or reverses a line. On a nested key alone, so is one that contains `>`. Keys' names are printed as they are.
+- Ranges are as narrow as the members allow, in whole bands on a banded key, so a new record may fit no description.
+- `fits` calls no key's function until every term is paired. It then calls them in the order of the terms, and stops at the first that the record fails. For a nested key, it calls every level's function.
+- A banded key is cut only between bands, and otherwise like an ordered key. Its span is the number of steps from a group's lowest band to its highest, counting empty bands. The starts' order and repeats don't matter, and with none there's one band.
+- Bands are printed as `30 to 49`, `under 40`, `40 and over`, `any` or `31`. An open end is printed as open, even where the limits of an Int leave it just one number.
+- If a group's members are in one band, that's its reason for the key, even if their numbers are all the same.
+- A nested key is cut only at the broadest level at which a group's members differ, just as a categorical key would be. If that fails, or the search gives up, no deeper level is tried. Its span is the number of different paths, less one, and "the same value" means the same path.
+- A nested key's term has the categories that the members share, and then those of the first level at which they differ, as in `place UK > Bath or York`. A record fits it whatever it has at deeper levels.
+- Making a nested key with no levels panics.
