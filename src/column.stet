@@ -39,6 +39,26 @@ pub fn Column.extent(self, members: [Size]) -> Extent {
   }
 }
 
+// Measures how far apart the members' values are. `extent` is theirs.
+pub fn Column.span(self, extent: Extent, members: [Size]) -> u64 {
+  proved require members.size > 0 and @is_spanned_by(extent, members)
+  claim never panics
+  claim @has_span(result, extent, members)
+
+  match (self, extent) {
+    (:numbers(_), :range(low, high)) => u64(i128(high) - i128(low))
+    (:categories(_), :one_of(categories)) => u64(categories.size - 1)
+    else => panic("an extent isn't of its column's kind")
+  }
+}
+
+pub spec fn Column.has_span(self, span: Int, extent: Extent, _members: [Size]) -> Bool {
+  match self {
+    :numbers(_) => extent is :range(low, high) and span == high - low
+    :categories(_) => extent is :one_of(categories) and span == categories.size - 1
+  }
+}
+
 pub spec fn Column.value(self, member: Int) -> Value? {
   match self {
     :numbers(numbers) => :number(try numbers.get(member))

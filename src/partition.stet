@@ -43,6 +43,8 @@ pub fn leaves(
   }
 
   whole = Cell.of(columns, members)
+  whole_spans = whole.spans(columns)
+  spec everyone = whole.members
 
   // Lopsided cuts can nest deeply, so the cells wait in a list and not on the stack.
   var waiting: List<Cell> = [whole], done = List<Leaf>()
@@ -77,10 +79,11 @@ pub fn leaves(
     invariant every member: Size {
       waiting.sum(other => other.members.count_of(member))
           + done.sum(leaf => leaf.cell.members.count_of(member))
-        == whole.members.count_of(member)
+        == everyone.count_of(member)
     }
 
-    match take try_keys(columns, cell, widest_first(cell, whole), minimums, search_limit) {
+    keys = widest_first(cell.spans(columns), whole_spans)
+    match take try_keys(columns, cell, keys, minimums, search_limit) {
       :halved(first, second) => {
         waiting.push(second)
         waiting.push(first)
@@ -100,24 +103,30 @@ fn Cell.of(columns: [Column], take members: List<Size>) -> Cell {
   Cell { extents: columns.map(column => column.extent(members)), members }
 }
 
-// Keys have different units, so a key's width is the share of the whole's that the cell spans.
-// Keys that are as wide stay in the caller's order.
-fn widest_first(cell: Cell, whole: Cell) -> List<Size> {
-  proved require cell.extents.size == whole.extents.size
-  proved require every key in 0..cell.extents.size { cell.span(key) >= 0 and whole.span(key) >= 0 }
+fn Cell.spans(self, columns: [Column]) -> List<u64> {
+  proved require @members.size > 0 and @is_described(columns)
   claim never panics
-  claim are_all_keys(result, cell.extents.size)
+  claim result.size == columns.size
+  claim every key, column in columns { column.has_span(result[key], @extents[key], @members) }
+
+  List.filled_by(columns.size, key => columns[key].span(@extents[key], @members))
+}
+
+// Keys have different units, so a key's width is the share of the whole's span that a cell spans.
+// Keys that are as wide stay in the caller's order.
+fn widest_first(spans: [u64], whole_spans: [u64]) -> List<Size> {
+  proved require spans.size == whole_spans.size
+  claim never panics
+  claim are_all_keys(result, spans.size)
   claim every j in 0..result.size {
     every i in 0..j {
-      is_wider(result[i], result[j], cell, whole)
-        or (result[i] < result[j] and not is_wider(result[j], result[i], cell, whole))
+      is_wider(result[i], result[j], spans, whole_spans)
+        or (result[i] < result[j] and not is_wider(result[j], result[i], spans, whole_spans))
     }
   }
 
-  widths = List.filled_by(cell.extents.size, key => Width {
-    part: span(cell.extents[key]),
-    whole: max(span(whole.extents[key]), 1),
-  })
+  widths =
+    List.filled_by(spans.size, key => Width { part: spans[key], whole: max(whole_spans[key], 1) })
 
   var keys = List.filled_by(widths.size, key => Size(key))
   keys.sort_with((a, b) => widths[a].exceeds(widths[b]))
@@ -131,13 +140,6 @@ fn Width.exceeds(self, other: Width) -> Bool {
   claim result == (@part * other.whole > other.part * @whole)
 
   u128.mul_wide(other.part, @whole).less(u128.mul_wide(@part, other.whole))
-}
-
-fn span(extent: Extent) -> u64 {
-  match extent {
-    :range(low, high) => u64(i128(high) - i128(low))
-    :one_of(categories) => u64(categories.size - 1)
-  }
 }
 
 // Halves the cell on the first of these keys that has an acceptable cut.
@@ -253,17 +255,12 @@ inline fn separate(members: [Size], goes_first: fn(Size) -> Bool) -> (List<Size>
 }
 
 // Compares two shares as exact fractions. If the whole has one value, a cell's share is 0 out of 1.
-spec fn is_wider(key: Size, other: Size, cell: Cell, whole: Cell) -> Bool {
-  cell.span(key) * max(whole.span(other), 1) > cell.span(other) * max(whole.span(key), 1)
+spec fn is_wider(key: Size, other: Size, spans: [u64], whole_spans: [u64]) -> Bool {
+  span_on(key, spans) * max(span_on(other, whole_spans), 1)
+    > span_on(other, spans) * max(span_on(key, whole_spans), 1)
 }
 
-spec fn Cell.span(self, key: Size) -> Int {
-  extent = @extents.get(key) else return 0
-  match extent {
-    :range(low, high) => high - low
-    :one_of(categories) => categories.size - 1
-  }
-}
+spec fn span_on(key: Size, spans: [u64]) -> Int { spans.get(key) else 0 }
 
 spec fn are_all_keys(keys: [Size], key_count: Int) -> Bool {
   every key: Size { keys.has(key) == (key < key_count) }
