@@ -189,7 +189,7 @@ pub proof fn key_order_is_ignored<Record>(
 
 fn Key.suits(self, extent: Extent) -> Bool {
   match @reader {
-    :number(_) => extent is :range(_, _)
+    :number(_) => extent is :range(_, _) | :bands(_, _)
     :category(_) => extent is :one_of(_)
   }
 }
@@ -294,8 +294,14 @@ spec fn has_key_of_its_kind<Record>(keys: [Key<Record>], terms: [Term], term_at:
 
   term = terms.get(term_at) else return false
   any key_at, key in keys {
-    are_paired(keys, key_at, terms, term_at)
-      and (key.reader is :number(_)) == (term.extent is :range(_, _))
+    are_paired(keys, key_at, terms, term_at) and is_of_kind(key, term.extent)
+  }
+}
+
+spec fn is_of_kind<Record>(key: Key<Record>, extent: Extent) -> Bool {
+  match extent {
+    :range(_, _) | :bands(_, _) => key.reader is :number(_)
+    :one_of(_) => key.reader is :category(_)
   }
 }
 

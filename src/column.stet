@@ -76,6 +76,7 @@ pub spec fn Column.is_spanned_by(self, extent: Extent, members: [Size]) -> Bool 
     and match extent {
       :range(low, high) => @is_held(:number(low), members) and @is_held(:number(high), members)
       :one_of(categories) => every category in categories { @is_held(:category(category), members) }
+      :bands(_, _) => false
     }
 }
 

@@ -6,20 +6,29 @@ import unicode
 pub type Value = number(Int) | category(Text)
 
 // The values that a group has for one key. A range includes both of its ends, and categories are
-// in ascending order.
-pub type Extent = range(Int, Int) | one_of(List<Text>)
+// in ascending order. `bands` is a range of whole bands, with none for an end that's open.
+pub type Extent = range(Int, Int) | one_of(List<Text>) | bands(Int?, Int?)
 
 pub fn covers(extent: Extent, value: Value) -> Bool {
   match extent {
     :range(low, high) => value is :number(number) and low <= number <= high
     :one_of(categories) => value is :category(category) and categories.has(category)
+    :bands(low, high) =>
+      value is :number(number) and (low else number) <= number <= (high else number)
   }
 }
 
 pub Extent is Shown {
   fn text(self) -> Text {
     match self {
-      :range(low, high) => if low == high { "{low}" } else { "{low} to {high}" }
+      :range(low, high) | :bands(some(low), some(high)) => if low == high {
+        "{low}"
+      } else {
+        "{low} to {high}"
+      }
+      :bands(none, some(high)) => "under {i128(high) + 1}"
+      :bands(some(low), none) => "{low} and over"
+      :bands(none, none) => "any"
       :one_of(categories) => categories.map(category => printed(category)).join(" or ")
     }
   }

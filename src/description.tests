@@ -8,6 +8,26 @@ test "a range has both of its ends and nothing beyond them" {
   expect not covers(twenties, :category("25"))
 }
 
+test "bands have both of their ends, and everything beyond one that's open" {
+  expect covers(:bands(30, 49), :number(each(30, 40, 49)))
+  expect not covers(:bands(30, 49), :number(each(29, 50)))
+  expect covers(:bands(none, 39), :number(each(Int.min_value(), 39)))
+  expect not covers(:bands(none, 39), :number(40))
+  expect covers(:bands(40, none), :number(each(40, Int.max_value())))
+  expect not covers(:bands(40, none), :number(39))
+  expect covers(:bands(none, none), :number(0))
+  expect not covers(:bands(none, none), :category("0"))
+}
+
+test "bands are printed as a report would have them" {
+  expect "{Extent.bands(30, 49)}" == "30 to 49"
+  expect "{Extent.bands(none, 39)}" == "under 40"
+  expect "{Extent.bands(40, none)}" == "40 and over"
+  expect "{Extent.bands(none, none)}" == "any"
+  expect "{Extent.bands(31, 31)}" == "31"
+  expect "{Extent.bands(none, Int.max_value())}" == "under 9223372036854775808"
+}
+
 test "a category has to be spelled exactly" {
   north = Extent.one_of(["Leeds", "York"])
   expect covers(north, :category("York"))

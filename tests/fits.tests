@@ -99,6 +99,13 @@ test "the wrong keys panic, even for a record that fails on another term" {
   expect does_panic(person, age_and_months() + [categorical("office", office)], first)
 }
 
+test "an ordered key suits a range of bands, and a categorical key doesn't" {
+  description = Description { terms: [Term { key: "age", extent: :bands(50, none) }] }
+  expect fits(Person { age: 50 }, [ordered("age", age)], description)
+  expect not fits(Person { age: 49 }, [ordered("age", age)], description)
+  expect does_panic(Person { age: 50 }, [categorical("age", office)], description)
+}
+
 fn unknown_months(_person: Person) -> Int { panic("this key shouldn't be read") }
 
 test "keys are read in the order of the terms, until the record fails on one" {
