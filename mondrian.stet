@@ -3,6 +3,7 @@
 
 pub module
 
+import ./src/bands { Bands }
 import ./src/column { Column }
 import ./src/cut { is_true }
 import ./src/description as descriptions { Value, covers }
@@ -17,10 +18,13 @@ pub type Refusal = limits.Refusal
 pub type Shortfall = limits.Shortfall
 pub type Obstacle = limits.Obstacle
 
-// One way of telling records apart. Make one with `ordered` or `categorical`.
+// One way of telling records apart. Make one with `ordered`, `categorical` or `banded`.
 pub type Key<Record> { pub readonly name: Text, reader: Reader<Record> }
 
-type Reader<Record> = number(fn(Record) -> Int) | category(fn(Record) -> Text)
+type Reader<Record> =
+  | number(fn(Record) -> Int)
+  | category(fn(Record) -> Text)
+  | band(fn(Record) -> Int, List<Int>)
 
 // A key whose values have an order, such as an age. Groups are described by ranges of it.
 pub fn ordered<Record>(take name: Text, take number_of: fn(Record) -> Int) -> Key<Record> {
@@ -31,6 +35,16 @@ pub fn ordered<Record>(take name: Text, take number_of: fn(Record) -> Int) -> Ke
 // categories that their members have.
 pub fn categorical<Record>(take name: Text, take category_of: fn(Record) -> Text) -> Key<Record> {
   Key { name, reader: :category(category_of) }
+}
+
+// An ordered key that's only cut between agreed bands, and is described by whole bands. A new band
+// begins at each of `starts`, whose order and repeats don't matter.
+pub fn banded<Record>(
+  take name: Text,
+  take number_of: fn(Record) -> Int,
+  take starts: List<Int>,
+) -> Key<Record> {
+  Key { name, reader: :band(number_of, starts) }
 }
 
 // Asks for at least this many different answers in every group.
@@ -114,7 +128,8 @@ pub fn split<Record>(
 //
 // Each term is checked with the key of the same name, and keys that share a name go with its terms
 // in order. Whatever the record is, this panics unless they pair off one to one, with an ordered
-// key for each range and a categorical key for each list.
+// or a banded key for each range, and a categorical key for each list. It's the range that decides,
+// whatever a key's starts are.
 pub fn fits<Record>(record: Record, keys: [Key<Record>], description: Description) -> Bool {
   require keys.size == description.terms.size
 
@@ -189,24 +204,26 @@ pub proof fn key_order_is_ignored<Record>(
 
 fn Key.suits(self, extent: Extent) -> Bool {
   match @reader {
-    :number(_) => extent is :range(_, _) | :bands(_, _)
+    :number(_) | :band(_, _) => extent is :range(_, _) | :bands(_, _)
     :category(_) => extent is :one_of(_)
   }
 }
 
 fn Key.value(self, record: Record) -> Value {
   match @reader {
-    :number(number_of) => :number(number_of(record))
+    :number(number_of) | :band(number_of, _) => :number(number_of(record))
     :category(category_of) => :category(category_of(record))
   }
 }
 
 fn Key.column(self, records: [Record]) -> Column {
-  claim every at, record in records { result.value(at) == @value(record) }
+  claim every at, record in records { result.stands_for(at, @value(record)) }
+  claim @is_read_into(result)
 
   match @reader {
     :number(number_of) => :numbers(records.map(record => number_of(record)))
     :category(category_of) => :categories(records.map(record => category_of(record)))
+    :band(number_of, starts) => :banded(Bands(starts, records.map(record => number_of(record))))
   }
 }
 
@@ -269,6 +286,16 @@ spec fn is_acceptable<Record>(
     }
 }
 
+// The column is of the key's kind, and has its starts.
+spec fn Key.is_read_into(self, column: Column) -> Bool {
+  match @reader {
+    :number(_) => column is :numbers(_)
+    :category(_) => column is :categories(_)
+    :band(_, starts) => column is :banded(bands)
+      and every number: Int { bands.starts.has(number) == starts.has(number) }
+  }
+}
+
 spec fn is_fit<Record>(record: Record, keys: [Key<Record>], description: Description) -> Bool {
   description.terms.size == keys.size
     and every at, key in keys { covers(description.terms[at].extent, key.value(record)) }
@@ -300,7 +327,7 @@ spec fn has_key_of_its_kind<Record>(keys: [Key<Record>], terms: [Term], term_at:
 
 spec fn is_of_kind<Record>(key: Key<Record>, extent: Extent) -> Bool {
   match extent {
-    :range(_, _) | :bands(_, _) => key.reader is :number(_)
+    :range(_, _) | :bands(_, _) => key.reader is :number(_) | :band(_, _)
     :one_of(_) => key.reader is :category(_)
   }
 }

@@ -53,7 +53,7 @@ pub spec fn has_one_value(column: Column, members: [Size]) -> Bool {
   }
 }
 
-// No two of the first three are true of the same group.
+// Apart from `:gave_up`, no two are true of the same group.
 pub spec fn is_true(
   obstacle: Obstacle,
   column: Column,
@@ -62,13 +62,15 @@ pub spec fn is_true(
 ) -> Bool {
   opaque
 
+  allowed = column.to_cut(members)
   match obstacle {
-    :one_value => has_one_value(column, members)
+    :one_value => column is not :banded(_) and has_one_value(column, members)
+    :one_band => column is :banded(_) and has_one_value(column, members)
     :too_small => not has_one_value(column, members)
-      and every cut: Cut { not cut.is_big_enough(column, members, minimums.size) }
-    :too_alike => (any cut: Cut { cut.is_big_enough(column, members, minimums.size) })
-      and every cut: Cut { not cut.is_acceptable(column, members, minimums) }
-    :gave_up => column is :categories(_)
+      and every cut: Cut { not cut.is_big_enough(allowed, members, minimums.size) }
+    :too_alike => (any cut: Cut { cut.is_big_enough(allowed, members, minimums.size) })
+      and every cut: Cut { not cut.is_acceptable(allowed, members, minimums) }
+    :gave_up => allowed is :categories(_)
   }
 }
 

@@ -111,6 +111,7 @@ pub table Obstacle | explanation: Str {
   too_small        | "every cut leaves a side too small"
   too_alike        | "every cut with big enough sides leaves one with too few different answers"
   gave_up          | "the search for a way to divide its categories reached search_limit"
+  one_band         | "all of its members are in one band"
 }
 
 pub Obstacle is Shown {

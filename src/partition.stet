@@ -215,25 +215,14 @@ fn sides(
   proved require column.has_values_of(members) and minimums.has_answers_of(members)
   proved require minimums.are_met_by(members)
   claim never panics
-  claim if succeeds { is_shared_out(members, result.0, result.1) }
-  claim if succeeds { result.0.size + result.1.size == members.size }
-  claim if succeeds { column.separates(result.0, result.1) }
-  claim if succeeds {
-    minimums.are_met_by(result.0) and minimums.are_met_by(result.1)
-  }
-
+  claim if succeeds { are_sides(result.0, result.1, column, members, minimums) }
   claim if fails :gave_up { may_outlast(search_limit, column, members) }
   claim if fails obstacle { is_true(obstacle, column, members, minimums) }
 
   match column {
-    :numbers(numbers) => {
-      threshold = ordered_cut.threshold(numbers, members, minimums)
-      proof Cut.up_to(threshold).sides_follow(
-        column,
-        members,
-        member => member < numbers.size and numbers[member] <= threshold,
-      )
-      separate(members, member => numbers[member] <= threshold)
+    :numbers(numbers) => ordered_sides(numbers, members, minimums)
+    :banded(bands) => ordered_sides(bands.indexes, members, minimums) catch :one_value {
+      fail :one_band
     }
     :categories(categories) => {
       first = category_cut.division(categories, members, minimums, search_limit)
@@ -248,6 +237,20 @@ fn sides(
       separate(members, member => first.has(categories[member]))
     }
   }
+}
+
+fn ordered_sides(numbers: [Int], members: [Size], minimums: Minimums) -> (List<Size>, List<Size>)
+    fails Obstacle {
+  spec column = Column.numbers(numbers)
+  proved require column.has_values_of(members) and minimums.has_answers_of(members)
+  claim never panics
+  claim if succeeds { are_sides(result.0, result.1, column, members, minimums) }
+  claim if fails obstacle { is_true(obstacle, column, members, minimums) }
+
+  threshold = ordered_cut.threshold(numbers, members, minimums)
+  proof Cut.up_to(threshold)
+    .sides_follow(column, members, member => member < numbers.size and numbers[member] <= threshold)
+  separate(members, member => numbers[member] <= threshold)
 }
 
 inline fn separate(members: [Size], goes_first: fn(Size) -> Bool) -> (List<Size>, List<Size>) {
@@ -277,6 +280,21 @@ pub spec fn are_true(
     is_true(obstacles[key], column, members, minimums)
       and if obstacles[key] is :gave_up { may_outlast(search_limit, column, members) }
   }
+}
+
+// These are the two sides of an acceptable cut.
+spec fn are_sides(
+  first: [Size],
+  second: [Size],
+  column: Column,
+  members: [Size],
+  minimums: Minimums,
+) -> Bool {
+  is_shared_out(members, first, second)
+    and first.size + second.size == members.size
+    and column.separates(first, second)
+    and minimums.are_met_by(first)
+    and minimums.are_met_by(second)
 }
 
 spec fn is_shared_out(members: [Size], first: [Size], second: [Size]) -> Bool {
