@@ -13,6 +13,7 @@ import ./src/partition { Leaf }
 pub type Description = descriptions.Description
 pub type Term = descriptions.Term
 pub type Extent = descriptions.Extent
+pub type Branch = descriptions.Branch
 pub type Minimum = limits.Minimum
 pub type Refusal = limits.Refusal
 pub type Shortfall = limits.Shortfall
@@ -329,6 +330,7 @@ spec fn is_of_kind<Record>(key: Key<Record>, extent: Extent) -> Bool {
   match extent {
     :range(_, _) | :bands(_, _) => key.reader is :number(_) | :band(_, _)
     :one_of(_) => key.reader is :category(_)
+    :branch(_) => false
   }
 }
 

@@ -2,12 +2,16 @@
 import json
 import unicode
 
-// One record's value for one key.
-pub type Value = number(Int) | category(Text)
+// One record's value for one key. A path has a category for each level, broadest first.
+pub type Value = number(Int) | category(Text) | path(List<Text>)
 
 // The values that a group has for one key. A range includes both of its ends, and categories are
 // in ascending order. `bands` is a range of whole bands, with none for an end that's open.
-pub type Extent = range(Int, Int) | one_of(List<Text>) | bands(Int?, Int?)
+pub type Extent = range(Int, Int) | one_of(List<Text>) | bands(Int?, Int?) | branch(Branch)
+
+// A group's values for a nested key that has `level_count` levels. Its members all have `parents`
+// at the broadest levels, and one of `categories` at the next. It says nothing of deeper ones.
+pub data Branch { parents: List<Text>, categories: List<Text>, level_count: Size }
 
 pub fn covers(extent: Extent, value: Value) -> Bool {
   match extent {
@@ -15,7 +19,15 @@ pub fn covers(extent: Extent, value: Value) -> Bool {
     :one_of(categories) => value is :category(category) and categories.has(category)
     :bands(low, high) =>
       value is :number(number) and (low else number) <= number <= (high else number)
+    :branch(branch) => value is :path(path) and branch.has(path)
   }
+}
+
+fn Branch.has(self, path: [Text]) -> Bool {
+  path.size == @level_count
+    and path.starts_with(@parents)
+    and path.get(@parents.size) is some(category)
+    and @categories.has(category)
 }
 
 pub Extent is Shown {
@@ -30,16 +42,22 @@ pub Extent is Shown {
       :bands(some(low), none) => "{low} and over"
       :bands(none, none) => "any"
       :one_of(categories) => categories.map(category => printed(category)).join(" or ")
+      :branch(branch) => {
+        parents = branch.parents.map(parent => "{printed(parent, is_nested: true)} > ")
+        categories = branch.categories.map(category => printed(category, is_nested: true))
+        parents.join("") + categories.join(" or ")
+      }
     }
   }
 }
 
 // A category is put in quotes if a reader couldn't otherwise tell where it starts and ends.
-fn printed(category: Str) -> Text {
+fn printed(category: Str, is_nested: Bool = false) -> Text {
   is_plain = not category.is_empty()
     and unicode.trim(category) == category
     and not category.words().has("or")
     and not category.chars.any(char => char is ',' | '"' or char.is_unsafe_to_print())
+    and not (is_nested and category.has('>'))
   if is_plain { return category }
 
   // JSON's own quoting leaves in some line breaks, and the marks that reverse text.

@@ -35,6 +35,26 @@ test "a category has to be spelled exactly" {
   expect not covers(north, :number(0))
 }
 
+fn branch(parents: List<Text>, categories: List<Text>, level_count: Size = 3) -> Extent {
+  :branch(Branch { parents, categories, level_count })
+}
+
+test "a path is on a branch if it has its parents and one of its categories, whatever follows" {
+  north = branch(["UK"], ["Leeds", "York"])
+  expect covers(north, :path(["UK", each("Leeds", "York"), each("", "Sales")]))
+  expect not covers(north, :path(["Canada", "York", "Sales"]))
+  expect not covers(north, :path(["UK", "Bath", "York"]))
+  expect not covers(north, :path(["UK", "York"]))
+  expect not covers(north, :category("York"))
+}
+
+test "a branch is printed level by level, and only there is > put in quotes" {
+  expect "{branch([], ["France", "UK"])}" == "France or UK"
+  expect "{branch(["UK"], ["Bath", "York"])}" == "UK > Bath or York"
+  expect "{branch(["A > B", ""], [">", "C"])}" == `"A > B" > "" > ">" or C`
+  expect "{Extent.one_of(["A > B"])}" == "A > B"
+}
+
 test "a description reads as a line of text" {
   description = Description {
     terms: [
@@ -55,8 +75,8 @@ test "only a category that could be misread is put in quotes" {
 }
 
 // Takes a category off the front of a line as a person would. It's either in quotes, or runs to the
-// next " or " or ", ". Without quotes, nobody can see blanks at its ends, or that it's empty.
-fn read_category(edit line: Text) -> Text? {
+// next separator. Without quotes, nobody can see blanks at its ends, or that it's empty.
+fn read_category(edit line: Text, separators: [Str] = [" or ", ", "]) -> Text? {
   if line.starts_with(`"`) {
     for end in 2..=line.size {
       category = json.unquote(line.first_bytes(end)) else continue
@@ -67,7 +87,7 @@ fn read_category(edit line: Text) -> Text? {
     return none
   }
 
-  end = min(line.cut_text(" or ").0.size, line.cut_text(", ").0.size)
+  end = try separators.map(separator => line.cut_text(separator).0.size).min()
   category = "{unicode.trim(line[..end])}"
   line = "{line[end..]}"
   if category.is_empty() { none } else { category }
@@ -108,4 +128,31 @@ test "categories can be read back even if they're made of the words that join th
   pieces = ["", "a", " ", "or", " or ", ",", ", in ", `"`, `\`, "\n", "\u{a0}"]
   odd = "{each(pieces)}{each(pieces)}{each(pieces)}"
   check_printing([[odd, "b", odd], [odd]])
+}
+
+// Reads a branch's categories, level by level.
+fn read_levels(printed: Str) -> List<List<Text>>? {
+  var levels = List<List<Text>>(), line = " > {printed}"
+  while not line.is_empty() {
+    if line.starts_with(" > ") { levels.push([]) }
+    line = "{try (line.strip_prefix(" > ") else line.strip_prefix(" or "))}"
+    levels[levels.size - 1].push(try read_category(edit line, [" or ", ", ", " > "]))
+  }
+
+  levels
+}
+
+fn check_branch(parents: List<Text>, categories: List<Text>) {
+  expect read_levels("{branch(parents, categories)}")
+    == parents.map(parent => List.filled(1, parent)) + [categories]
+}
+
+test "a branch can be read back from its text" (parents: List<Text>, first: Text, second: Text) {
+  check_branch(parents, [first, second])
+}
+
+test "a branch can be read back even if it's made of the words that join it" {
+  pieces = ["", "a", " ", "or", " or ", ">", " > ", ", ", `"`]
+  odd = "{each(pieces)}{each(pieces)}{each(pieces)}"
+  check_branch([odd, odd], [odd, "b", odd])
 }
