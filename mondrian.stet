@@ -7,6 +7,7 @@ import ./src/bands { Bands }
 import ./src/column { Column }
 import ./src/cut { is_true }
 import ./src/description as descriptions { Value, covers }
+import ./src/levels { Levels }
 import ./src/minimums as limits { Minimums, variety_of }
 import ./src/partition { Leaf }
 
@@ -19,13 +20,16 @@ pub type Refusal = limits.Refusal
 pub type Shortfall = limits.Shortfall
 pub type Obstacle = limits.Obstacle
 
-// One way of telling records apart. Make one with `ordered`, `categorical` or `banded`.
+// One way of telling records apart. Make one with `ordered`, `categorical`, `banded` or `nested`.
 pub type Key<Record> { pub readonly name: Text, reader: Reader<Record> }
 
 type Reader<Record> =
   | number(fn(Record) -> Int)
   | category(fn(Record) -> Text)
   | band(fn(Record) -> Int, List<Int>)
+  | path(LevelReaders<Record>)
+
+type LevelReaders<Record> = List<fn(Record) -> Text> where it.size >= 1
 
 // A key whose values have an order, such as an age. Groups are described by ranges of it.
 pub fn ordered<Record>(take name: Text, take number_of: fn(Record) -> Int) -> Key<Record> {
@@ -46,6 +50,14 @@ pub fn banded<Record>(
   take starts: List<Int>,
 ) -> Key<Record> {
   Key { name, reader: :band(number_of, starts) }
+}
+
+// A key whose categories lie within each other, such as a country and then an office. It has one or
+// more levels, broadest first, and is only cut at the broadest at which a group's members differ.
+pub fn nested<Record>(take name: Text, take levels: List<fn(Record) -> Text>) -> Key<Record> {
+  require levels.size >= 1
+
+  Key { name, reader: :path(levels) }
 }
 
 // Asks for at least this many different answers in every group.
@@ -129,8 +141,8 @@ pub fn split<Record>(
 //
 // Each term is checked with the key of the same name, and keys that share a name go with its terms
 // in order. Whatever the record is, this panics unless they pair off one to one, with an ordered
-// or a banded key for each range, and a categorical key for each list. It's the range that decides,
-// whatever a key's starts are.
+// or a banded key for each range, a categorical key for each list, and a nested key with as many
+// levels for each branch. It's the range that decides, whatever a key's starts are.
 pub fn fits<Record>(record: Record, keys: [Key<Record>], description: Description) -> Bool {
   require keys.size == description.terms.size
 
@@ -207,6 +219,7 @@ fn Key.suits(self, extent: Extent) -> Bool {
   match @reader {
     :number(_) | :band(_, _) => extent is :range(_, _) | :bands(_, _)
     :category(_) => extent is :one_of(_)
+    :path(levels) => extent is :branch(branch) and branch.level_count == levels.size
   }
 }
 
@@ -214,6 +227,7 @@ fn Key.value(self, record: Record) -> Value {
   match @reader {
     :number(number_of) | :band(number_of, _) => :number(number_of(record))
     :category(category_of) => :category(category_of(record))
+    :path(levels) => :path(levels.map(category_of => category_of(record)))
   }
 }
 
@@ -225,6 +239,8 @@ fn Key.column(self, records: [Record]) -> Column {
     :number(number_of) => :numbers(records.map(record => number_of(record)))
     :category(category_of) => :categories(records.map(record => category_of(record)))
     :band(number_of, starts) => :banded(Bands(starts, records.map(record => number_of(record))))
+    :path(levels) =>
+      :nested(Levels(levels.map(category_of => records.map(record => category_of(record)))))
   }
 }
 
@@ -294,6 +310,7 @@ spec fn Key.is_read_into(self, column: Column) -> Bool {
     :category(_) => column is :categories(_)
     :band(_, starts) => column is :banded(bands)
       and every number: Int { bands.starts.has(number) == starts.has(number) }
+    :path(readers) => column is :nested(levels) and levels.categories.size == readers.size
   }
 }
 
@@ -330,7 +347,7 @@ spec fn is_of_kind<Record>(key: Key<Record>, extent: Extent) -> Bool {
   match extent {
     :range(_, _) | :bands(_, _) => key.reader is :number(_) | :band(_, _)
     :one_of(_) => key.reader is :category(_)
-    :branch(_) => false
+    :branch(branch) => key.reader is :path(levels) and levels.size == branch.level_count
   }
 }
 
@@ -412,7 +429,8 @@ spec fn only_gives_up_beyond(category_count: Int, group: Group, columns: [Column
 
   every at, reason in group.reasons {
     if reason.obstacle is :gave_up {
-      columns.get(at) is some(:categories(categories))
+      columns.get(at) is some(column)
+        and column.to_cut(group.members) is :categories(categories)
         and variety_of(categories, group.members) > category_count
     }
   }

@@ -1,8 +1,9 @@
 // Every record's value for one key. From here on, a record is just its position.
 import ./bands { Bands }
-import ./description { Extent, Value }
+import ./description { Branch, Extent, Value }
+import ./levels { Levels }
 
-pub type Column = numbers(List<Int>) | categories(List<Text>) | banded(Bands)
+pub type Column = numbers(List<Int>) | categories(List<Text>) | banded(Bands) | nested(Levels)
 
 // Returns the narrowest extent that has the values of all these members.
 pub fn Column.extent(self, members: [Size]) -> Extent {
@@ -16,25 +17,18 @@ pub fn Column.extent(self, members: [Size]) -> Extent {
       (low, high) = limits_of(numbers, members)
       :range(low, high)
     }
-    :categories(categories) => {
-      var seen = Set<Text>()
-      for at, member in members {
-        invariant every other in members[..at] {
-          other < categories.size and seen.has(categories[other])
-        }
-
-        invariant every category in seen {
-          any other in members { other < categories.size and categories[other] == category }
-        }
-
-        seen.add(categories[member])
-      }
-
-      :one_of(seen.keys().sorted())
-    }
+    :categories(categories) => :one_of(listed(categories, members))
     :banded(bands) => {
       (lowest, highest) = limits_of(bands.indexes, members)
       bands.extent(lowest, highest)
+    }
+    :nested(levels) => {
+      at = levels.level_to_cut(members)
+      :branch(Branch {
+        parents: levels.categories[..at].map(level => level[members[0]]),
+        categories: listed(levels.categories[at], members),
+        level_count: levels.categories.size,
+      })
     }
   }
 }
@@ -53,6 +47,28 @@ fn limits_of(numbers: [Int], members: [Size]) -> (Int, Int) {
   (low, high)
 }
 
+// Lists the members' categories once each, in order.
+fn listed(categories: [Text], members: [Size]) -> List<Text> {
+  proved require every member in members { member < categories.size }
+  claim never panics
+  claim are_listed(result, categories, members)
+
+  var seen = Set<Text>()
+  for at, member in members {
+    invariant every other in members[..at] {
+      other < categories.size and seen.has(categories[other])
+    }
+
+    invariant every category in seen {
+      any other in members { other < categories.size and categories[other] == category }
+    }
+
+    seen.add(categories[member])
+  }
+
+  seen.keys().sorted()
+}
+
 // Measures how far apart the members' values are. `extent` is theirs.
 pub fn Column.span(self, extent: Extent, members: [Size]) -> u64 {
   proved require members.size > 0 and @is_spanned_by(extent, members)
@@ -66,6 +82,7 @@ pub fn Column.span(self, extent: Extent, members: [Size]) -> u64 {
       (lowest, highest) = limits_of(bands.indexes, members)
       u64(highest - lowest)
     }
+    (:nested(levels), _) => u64(levels.count_paths(members) - 1)
     else => panic("an extent isn't of its column's kind")
   }
 }
@@ -77,23 +94,29 @@ pub spec fn Column.has_span(self, span: Int, extent: Extent, members: [Size]) ->
     :banded(bands) => any lowest in bands.indexes {
       are_limits(lowest, lowest + span, bands.indexes, members)
     }
+    :nested(levels) => span == levels.path_count(members) - 1
   }
 }
 
-// On a banded key, this is the index of the member's band.
+// On a banded key, this is the index of the member's band, and on a nested one, its path's id.
 pub spec fn Column.value(self, member: Int) -> Value? {
   match self {
     :numbers(numbers) => :number(try numbers.get(member))
     :categories(categories) => :category(try categories.get(member))
     :banded(bands) => :number(try bands.indexes.get(member))
+    :nested(levels) => :number(try levels.path_ids.get(member))
   }
 }
 
 // The member is what the column would hold for a record with this value.
 pub spec fn Column.stands_for(self, member: Int, value: Value) -> Bool {
-  :banded(bands) = self else return @value(member) == value
-  band = bands.indexes.get(member) else return false
-  value is :number(number) and bands.is_in(band, number)
+  match self {
+    :numbers(_) | :categories(_) => @value(member) == value
+    :banded(bands) => value is :number(number)
+      and bands.indexes.get(member) is some(band)
+      and bands.is_in(band, number)
+    :nested(levels) => value is :path(path) and levels.has_path(member, path)
+  }
 }
 
 pub spec fn Column.has_values_of(self, members: [Size]) -> Bool {
@@ -104,14 +127,25 @@ pub spec fn Column.has_values_of(self, members: [Size]) -> Bool {
 pub spec fn Column.is_spanned_by(self, extent: Extent, members: [Size]) -> Bool {
   @has_values_of(members) and match self {
     :numbers(numbers) => extent is :range(low, high) and are_limits(low, high, numbers, members)
-    :categories(categories) => extent is :one_of(listed) and are_listed(listed, categories, members)
+    :categories(categories) => extent is :one_of(names) and are_listed(names, categories, members)
     :banded(bands) => any lowest in bands.indexes {
       any highest in bands.indexes {
         are_limits(lowest, highest, bands.indexes, members)
           and bands.is_extent(extent, lowest, highest)
       }
     }
+    :nested(levels) => extent is :branch(branch) and is_branch_of(branch, levels, members)
   }
+}
+
+spec fn is_branch_of(branch: Branch, levels: Levels, members: [Size]) -> Bool {
+  level = levels.categories.get(branch.parents.size) else return false
+  branch.level_count == levels.categories.size
+    and branch.parents.size == levels.first_difference(members)
+    and are_listed(branch.categories, level, members)
+    and every at, parent in branch.parents {
+      every member in members { levels.categories[at].get(member) == parent }
+    }
 }
 
 // These are the least and the greatest of the members' numbers.
@@ -122,22 +156,23 @@ spec fn are_limits(low: Int, high: Int, numbers: [Int], members: [Size]) -> Bool
 }
 
 // The list has just the members' categories.
-spec fn are_listed(listed: [Text], categories: [Text], members: [Size]) -> Bool {
-  (every member in members { member < categories.size and listed.has(categories[member]) })
-    and every category in listed {
-      any member in members { categories[member] == category }
+spec fn are_listed(names: [Text], categories: [Text], members: [Size]) -> Bool {
+  (every member in members { member < categories.size and names.has(categories[member]) })
+    and every name in names {
+      any member in members { categories[member] == name }
     }
 }
 
 // The numbers or categories that a cut of these members goes by.
-pub spec fn Column.to_cut(self, _members: [Size]) -> Column {
+pub spec fn Column.to_cut(self, members: [Size]) -> Column {
   match self {
     :numbers(_) | :categories(_) => self
     :banded(bands) => :numbers(bands.indexes)
+    :nested(levels) => :categories(levels.categories.get(levels.first_difference(members)) else [])
   }
 }
 
-// The first's numbers or bands are all below the second's, or they have no category in common.
+// The first's numbers are all below the second's, or they have no category in common.
 pub spec fn Column.separates(self, first: [Size], second: [Size]) -> Bool {
   every a in first {
     every b in second {
@@ -145,8 +180,7 @@ pub spec fn Column.separates(self, first: [Size], second: [Size]) -> Bool {
         :numbers(numbers) => a < numbers.size and b < numbers.size and numbers[a] < numbers[b]
         :categories(categories) =>
           a < categories.size and b < categories.size and categories[a] != categories[b]
-        :banded(bands) =>
-          a < bands.indexes.size and b < bands.indexes.size and bands.indexes[a] < bands.indexes[b]
+        :banded(_) | :nested(_) => false  // These are separated by what they're cut on.
       }
     }
   }

@@ -85,7 +85,7 @@ pub proof fn Cut.sides_follow(self, column: Column, members: [Size], goes_first:
 pub spec fn may_outlast(search_limit: Int, column: Column, members: [Size]) -> Bool {
   opaque
 
-  :categories(categories) = column else return false
+  :categories(categories) = column.to_cut(members) else return false
   count = variety_of(categories, members)
   count > 0 and (1 << (count - 1)) > count + search_limit
 }

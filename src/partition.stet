@@ -198,7 +198,7 @@ fn try_keys(
     (first_cell, second_cell) = (Cell.of(columns, first), Cell.of(columns, second))
     proof fewer_members_lie_within(first_cell, cell, columns)
     proof fewer_members_lie_within(second_cell, cell, columns)
-    proof separate_cells_are_apart(first_cell, second_cell, columns, key)
+    proof separate_cells_are_apart(first_cell, second_cell, cell, columns, key)
     return :halved(first_cell, second_cell)
   }
 
@@ -224,17 +224,10 @@ fn sides(
     :banded(bands) => ordered_sides(bands.indexes, members, minimums) catch :one_value {
       fail :one_band
     }
-    :categories(categories) => {
-      first = category_cut.division(categories, members, minimums, search_limit)
-      spec cut = Cut.among(first.keys())
-      prove category_cut.names(cut, first)
-      prove cut.is_acceptable(column, members, minimums)
-      proof cut.sides_follow(
-        column,
-        members,
-        member => member < categories.size and first.has(categories[member]),
-      )
-      separate(members, member => first.has(categories[member]))
+    :categories(categories) => category_sides(categories, members, minimums, search_limit)
+    :nested(levels) => {
+      categories = levels.categories[levels.level_to_cut(members)]
+      category_sides(categories, members, minimums, search_limit)
     }
   }
 }
@@ -251,6 +244,32 @@ fn ordered_sides(numbers: [Int], members: [Size], minimums: Minimums) -> (List<S
   proof Cut.up_to(threshold)
     .sides_follow(column, members, member => member < numbers.size and numbers[member] <= threshold)
   separate(members, member => numbers[member] <= threshold)
+}
+
+fn category_sides(
+  categories: [Text],
+  members: [Size],
+  minimums: Minimums,
+  search_limit: Size,
+) -> (List<Size>, List<Size>) fails Obstacle {
+  spec column = Column.categories(categories)
+  proved require column.has_values_of(members) and minimums.has_answers_of(members)
+  proved require minimums.are_met_by(members)
+  claim never panics
+  claim if succeeds { are_sides(result.0, result.1, column, members, minimums) }
+  claim if fails :gave_up { may_outlast(search_limit, column, members) }
+  claim if fails obstacle { is_true(obstacle, column, members, minimums) }
+
+  first = category_cut.division(categories, members, minimums, search_limit)
+  spec cut = Cut.among(first.keys())
+  prove category_cut.names(cut, first)
+  prove cut.is_acceptable(column, members, minimums)
+  proof cut.sides_follow(
+    column,
+    members,
+    member => member < categories.size and first.has(categories[member]),
+  )
+  separate(members, member => first.has(categories[member]))
 }
 
 inline fn separate(members: [Size], goes_first: fn(Size) -> Bool) -> (List<Size>, List<Size>) {
@@ -292,7 +311,7 @@ spec fn are_sides(
 ) -> Bool {
   is_shared_out(members, first, second)
     and first.size + second.size == members.size
-    and column.separates(first, second)
+    and column.to_cut(members).separates(first, second)
     and minimums.are_met_by(first)
     and minimums.are_met_by(second)
 }

@@ -7,8 +7,16 @@ proof fn fewer_members_lie_within(inner: Cell, outer: Cell, columns: [Column]) {
   claim inner.is_within(outer)
 }
 
-proof fn separate_cells_are_apart(first: Cell, second: Cell, columns: [Column], key: Size) {
-  require first.is_described(columns), second.is_described(columns)
-  require key < columns.size, columns[key].separates(first.members, second.members)
+proof fn separate_cells_are_apart(
+  first: Cell,
+  second: Cell,
+  cell: Cell,
+  columns: [Column],
+  key: Size,
+) {
+  require first.is_described(columns), second.is_described(columns), cell.is_described(columns)
+  require is_shared_out(cell.members, first.members, second.members)
+  require key < columns.size,
+    columns[key].to_cut(cell.members).separates(first.members, second.members)
   claim are_apart(first, second)
 }

@@ -1,0 +1,90 @@
+// Every record's path for a nested key.
+
+// `categories` has a list for each level, broadest first, with every record's category there.
+// Records have the same one of `path_ids` just if they have the same path, so that paths can be
+// counted without comparing their text again.
+pub type Levels { pub readonly categories: List<List<Text>>, pub readonly path_ids: List<Size> }
+  claim @categories.size > 0 and every level in @categories { level.size == @path_ids.size }
+  claim are_path_ids(@path_ids, @categories)
+
+pub fn Levels.new(take categories: List<List<Text>>) -> Levels {
+  proved require categories.size > 0
+  proved require every level in categories { level.size == categories[0].size }
+  claim never panics
+  claim result.categories == old categories
+
+  // A path's id is the position of the first record that has it.
+  var first_with = Map<List<Text>, Size>(), path_ids = List<Size>()
+  for record in 0..categories[0].size {
+    path = categories.map(level => level[record])
+    path_ids.push(first_with.get_or_insert(path, record))
+  }
+
+  Levels { categories, path_ids }
+}
+
+// Returns the broadest level at which the members differ, or the last if they have one path.
+pub fn Levels.level_to_cut(self, members: [Size]) -> Size {
+  proved require members.size > 0 and @has_paths_of(members)
+  claim never panics
+  claim result == @first_difference(members)
+
+  last = @categories.size - 1
+  for at, level in @categories[..last] {
+    if members.any(member => level[member] != level[members[0]]) { return at }
+  }
+
+  last
+}
+
+pub fn Levels.count_paths(self, members: [Size]) -> Size {
+  proved require @has_paths_of(members)
+  claim never panics
+  claim result == @path_count(members)
+
+  var seen = Set<Size>()
+  for member in members { seen.add(@path_ids[member]) }
+  seen.size
+}
+
+pub spec fn Levels.has_paths_of(self, members: [Size]) -> Bool {
+  every member in members { member < @path_ids.size }
+}
+
+pub spec fn Levels.has_path(self, member: Int, path: [Text]) -> Bool {
+  path.size == @categories.size and every at, level in @categories { level.get(member) == path[at] }
+}
+
+// The two records have the same categories at this many of the broadest levels.
+pub spec fn agree(categories: [List<Text>], level_count: Int, a: Int, b: Int) -> Bool {
+  every at, level in categories {
+    if at < level_count { level.get(a) == level.get(b) }
+  }
+}
+
+spec fn are_path_ids(ids: [Size], categories: [List<Text>]) -> Bool {
+  every a in 0..ids.size {
+    every b in 0..ids.size {
+      (ids[a] == ids[b]) == agree(categories, categories.size, a, b)
+    }
+  }
+}
+
+// The broadest level at which the members differ. If there's none, it's the last level.
+pub spec fn Levels.first_difference(self, members: [Size]) -> Int {
+  @categories.find_where(level => not is_shared(level, members)) else (@categories.size - 1)
+}
+
+pub spec fn is_shared(level: [Text], members: [Size]) -> Bool {
+  every a in members {
+    every b in members { level.get(a) == level.get(b) }
+  }
+}
+
+// The number of members whose path no earlier member has.
+pub spec fn Levels.path_count(self, members: [Size]) -> Int {
+  last = members.last() else return 0
+  earlier = members[..members.size - 1]
+  is_new = every other in earlier { not agree(@categories, @categories.size, other, last) }
+  @path_count(earlier) + Int(is_new)
+}
