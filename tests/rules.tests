@@ -1,22 +1,43 @@
 // Checks the rules in NOTES.md on generated surveys, from outside the package. The plain versions
 // here try every cut, and share no code with it.
-import mondrian { Extent, Group, Key, Minimum, Obstacle, Shortfall, Variety }
+import mondrian { Branch, Extent, Group, Key, Minimum, Obstacle, Shortfall, Variety }
 import random
 
-data Person { age: Int, tenure: Int, office: Int, answer: Int }
+data Person {
+  age: Int,
+  tenure: Int,
+  office: Int,
+  answer: Int,
+  pay: Int = 0,
+  country: Int = 0,
+  team: Int = 0,
+}
 
 fn age(person: Person) -> Int { person.age }
 fn tenure(person: Person) -> Int { person.tenure }
 fn office(person: Person) -> Text { "office {person.office}" }
 fn answer(person: Person) -> Text { "answer {person.answer}" }
+fn pay(person: Person) -> Int { person.pay }
+fn country(person: Person) -> Text { "country {person.country}" }
+fn team(person: Person) -> Text { "team {person.team}" }
 
-fn ordered_keys() -> List<Key<Person>> {
-  [mondrian.ordered("age", age), mondrian.ordered("tenure", tenure)]
+// Pay is banded, and place is nested.
+type Field = age | tenure | office | pay | place
+
+const plain_fields: List<Field> = [:age, :tenure, :office]
+const all_fields: List<Field> = [:age, :tenure, :office, :pay, :place]
+
+data Survey { staff: List<Person>, min_size: Minimum, min_variety: Minimum, starts: List<Int> = [] }
+
+fn Survey.keys(self, fields: [Field]) -> List<Key<Person>> {
+  fields.map(field => match field {
+    :age => mondrian.ordered("age", age)
+    :tenure => mondrian.ordered("tenure", tenure)
+    :office => mondrian.categorical("office", office)
+    :pay => mondrian.banded("pay", pay, @starts)
+    :place => mondrian.nested("place", [country, office, team])
+  })
 }
-
-fn all_keys() -> List<Key<Person>> { ordered_keys() + [mondrian.categorical("office", office)] }
-
-data Survey { staff: List<Person>, min_size: Minimum, min_variety: Minimum }
 
 type Headcount = Int where 0 <= it <= 60
 type Spread = Int where 1 <= it <= 6
@@ -47,8 +68,8 @@ fn Recipe.survey(self) -> Survey {
   Survey { staff, min_size: @min_size, min_variety: @min_variety }
 }
 
-fn Survey.split(self, staff: [Person], keys: [Key<Person>]) -> List<Group> {
-  mondrian.split(staff, keys, @min_size, Variety { at_least: @min_variety, answer })
+fn Survey.split(self, staff: [Person], fields: [Field]) -> List<Group> {
+  mondrian.split(staff, @keys(fields), @min_size, Variety { at_least: @min_variety, answer })
 }
 
 fn variety_of(people: [Person]) -> Int { Set.of(people.map(person => person.answer)).size }
@@ -68,71 +89,101 @@ fn cut_by(people: [Person], test: fn(Person) -> Bool) -> Cut {
   Cut { first: people.filter(p => test(p)), second: people.filter(p => not test(p)) }
 }
 
-fn number(person: Person, key: Int) -> Int {
-  if key == 0 { person.age } else { person.tenure }
+// For pay, this is the number of the person's band.
+fn Survey.number(self, person: Person, field: Field) -> Int {
+  if field is :pay { return Set.of(@starts).count(start => start <= person.pay) }
+  if field is :age { person.age } else { person.tenure }
+}
+
+fn Survey.numbers(self, people: [Person], field: Field) -> List<Int> {
+  Set.of(people.map(p => @number(p, field))).keys().sorted()
+}
+
+fn path(person: Person) -> List<Text> { [country(person), office(person), team(person)] }
+
+fn categories_at(level: Int, people: [Person]) -> List<Text> {
+  Set.of(people.map(p => path(p)[level])).keys().sorted()
+}
+
+// The level of a path that may be divided. The office key only has the office.
+fn level_of(people: [Person], field: Field) -> Int {
+  if field is :office { return 1 }
+  [0, 1].first_where(level => categories_at(level, people).size > 1) else 2
 }
 
 fn offices_of(people: [Person]) -> List<Int> { Set.of(people.map(p => p.office)).keys() }
 
-fn subsets(items: [Int]) -> List<List<Int>> {
-  first = items.first() else return [[]]
-  rest = subsets(items[1..])
-  rest + rest.map(subset => subset + [first])
-}
-
-fn every_cut(people: [Person], key: Int) -> List<Cut> {
-  cuts = if key < 2 {
-    values = Set.of(people.map(p => number(p, key))).keys().sorted()
-    values.map(value => cut_by(people, p => number(p, key) <= value))
+fn Survey.every_cut(self, people: [Person], field: Field) -> List<Cut> {
+  cuts = if field is :office | :place {
+    level = level_of(people, field)
+    categories = categories_at(level, people)
+    placed = people.map(p => (p, categories.find(path(p)[level]) else panic("it's listed")))
+    List.filled_by(1 << categories.size, subset => Cut {
+      first: placed.filter(((_, at)) => (subset >> at) & 1 == 1).map(((p, _)) => p),
+      second: placed.filter(((_, at)) => (subset >> at) & 1 == 0).map(((p, _)) => p),
+    })
   } else {
-    subsets(offices_of(people)).map(offices => cut_by(people, p => offices.has(p.office)))
+    @numbers(people, field).map(value => cut_by(people, p => @number(p, field) <= value))
   }
 
   cuts.filter(cut => not cut.first.is_empty() and not cut.second.is_empty())
 }
 
-fn Survey.obstacle(self, people: [Person], key: Int) -> Obstacle? {
-  cuts = every_cut(people, key)
-  if cuts.is_empty() { return :one_value }
+fn Survey.obstacle(self, people: [Person], field: Field) -> Obstacle? {
+  cuts = @every_cut(people, field)
+  if cuts.is_empty() {
+    return if field is :pay { :one_band } else { :one_value }
+  }
+
   if cuts.all(cut => min(cut.first.size, cut.second.size) < @min_size) { return :too_small }
   if cuts.any(cut => @allows(cut)) { none } else { :too_alike }
 }
 
-fn narrowest_extents(people: [Person]) -> List<Extent> {
-  ages = people.map(age).sorted()
-  tenures = people.map(tenure).sorted()
-  [
-    :range(ages[0], ages[people.size - 1]),
-    :range(tenures[0], tenures[people.size - 1]),
-    :one_of(Set.of(people.map(office)).keys().sorted()),
-  ]
+fn Survey.narrowest_extent(self, people: [Person], field: Field) -> Extent {
+  match field {
+    :age | :tenure => {
+      numbers = @numbers(people, field)
+      :range(numbers[0], numbers[numbers.size - 1])
+    }
+    :office => :one_of(Set.of(people.map(office)).keys().sorted())
+    :pay => :bands(
+      @starts.filter(start => people.all(p => start <= p.pay)).max(),
+      @starts.filter(start => people.all(p => start > p.pay)).min().map(start => start - 1),
+    )
+    :place => {
+      level = level_of(people, field)
+      parents = copy path(people[0])[..level]
+      :branch(Branch { parents, categories: categories_at(level, people), level_count: 3 })
+    }
+  }
 }
 
-fn check_rules(survey: Survey) {
+fn check_rules(survey: Survey, fields: [Field] = plain_fields) {
   staff = survey.staff
-  keys = all_keys()
+  keys = survey.keys(fields)
   if staff.size < survey.min_size {
     shortfall = Shortfall { found: staff.size, needed: survey.min_size }
-    expect survey.split(staff, keys) fails :too_few_records(shortfall)
+    expect survey.split(staff, fields) fails :too_few_records(shortfall)
     return
   }
 
   if variety_of(staff) < survey.min_variety {
     shortfall = Shortfall { found: variety_of(staff), needed: survey.min_variety }
-    expect survey.split(staff, keys) fails :too_few_answers(shortfall)
+    expect survey.split(staff, fields) fails :too_few_answers(shortfall)
     return
   }
 
-  groups = survey.split(staff, keys)
+  groups = survey.split(staff, fields)
   expect groups.flat_map(group => group.members).sorted()
     == List.filled_by(staff.size, at => Size(at))
 
   for group in groups {
     people = people_in(group, staff)
     expect survey.accepts(people) and group.members.is_sorted()
-    expect group.description.terms.map(term => term.extent) == narrowest_extents(people)
-    for key in 0..3 {
-      expect survey.obstacle(people, key) == group.reasons[key].obstacle
+    expect group.description.terms.map(term => term.extent)
+      == fields.map(field => survey.narrowest_extent(people, field))
+    for at, field in fields {
+      expect survey.obstacle(people, field) == group.reasons[at].obstacle
     }
 
     // Fitting depends on the keys alone, so this also keeps equal records together.
@@ -142,7 +193,7 @@ fn check_rules(survey: Survey) {
   }
 
   for at in 0..staff.size {
-    newcomer = Person { ..staff[at], age: at % 26 - 4, office: at % 14 }
+    newcomer = Person { ..staff[at], age: at % 26 - 4, office: at % 14, pay: at % 23 - 8 }
     expect groups.count(group => mondrian.fits(newcomer, keys, group.description)) <= 1
   }
 }
@@ -197,7 +248,9 @@ test "tight surveys leave groups of many categories, for both reasons" {
   var reasons = List<Obstacle>()
   for seed in 0..80 {
     survey = tight_survey(seed)
-    if survey.split(survey.staff, all_keys()) is [whole] { reasons.push(whole.reasons[2].obstacle) }
+    if survey.split(survey.staff, plain_fields) is [whole] {
+      reasons.push(whole.reasons[2].obstacle)
+    }
   }
 
   expect reasons.count(reason => reason is :too_small) >= 5
@@ -205,62 +258,68 @@ test "tight surveys leave groups of many categories, for both reasons" {
 }
 
 test "the order of the records doesn't change the groups" (recipe: Recipe) {
-  survey = recipe.survey()
+  survey = recipe.survey().with_pay_and_places(recipe.seed)
   staff = survey.staff
   if not survey.accepts(staff) { return }
 
   var shuffled = copy staff, rng = random.new(recipe.seed)
   rng.shuffle(edit shuffled)
-  expect survey.split(shuffled, all_keys()).map(group => (group.description, group.reasons))
-    == survey.split(staff, all_keys()).map(group => (group.description, group.reasons))
+  for fields in [plain_fields, all_fields] {
+    expect survey.split(shuffled, fields).map(group => (group.description, group.reasons))
+      == survey.split(staff, fields).map(group => (group.description, group.reasons))
+  }
 }
 
-// One number, or one category, spans nothing.
-fn span(people: [Person], key: Int) -> Int {
-  if key == 2 { return offices_of(people).size - 1 }
-  numbers = people.map(p => number(p, key)).sorted()
-  numbers[people.size - 1] - numbers[0]
+// One number, band, category or path spans nothing.
+fn Survey.span(self, people: [Person], field: Field) -> Int {
+  if field is :office { return offices_of(people).size - 1 }
+  if field is :place { return Set.of(people.map(path)).size - 1 }
+  numbers = @numbers(people, field)
+  numbers[numbers.size - 1] - numbers[0]
 }
 
-// Deals the offices out largest first, each to the smaller side, unless its bit of `exceptions` is
-// set. The smallest office has the lowest bit, so counting up moves the smallest offices first.
-fn dealt(people: [Person], exceptions: Int) -> Cut {
-  piles = people.group_by(office).values().sorted_by(pile => (-pile.size, office(pile[0])))
-  var first = List<Int>(), lead = 0
+// Deals a level's categories out largest first, each to the smaller side, unless its bit of
+// `exceptions` is set. The smallest has the lowest bit, so counting up moves the smallest first.
+fn dealt(piles: [List<Person>], exceptions: Int, people: [Person]) -> Cut {
+  var first = List<Person>(), lead = 0
   for at, pile in piles {
     is_exception = (exceptions >> (piles.size - 1 - at)) & 1 == 1
     if (lead <= 0) != is_exception {
-      first.push(pile[0].office)
+      first.extend(pile)
       lead += pile.size
     } else {
       lead -= pile.size
     }
   }
 
-  cut_by(people, p => first.has(p.office))
+  cut_by(people, p => first.has(p))
 }
 
-fn Survey.plain_cut(self, people: [Person], key: Int) -> Cut? {
-  if key < 2 {
-    return every_cut(people, key).filter(cut => @allows(cut)).min_by(cut => cut.larger_size())
+fn Survey.plain_cut(self, people: [Person], field: Field) -> Cut? {
+  if field is not :office | :place {
+    return @every_cut(people, field).filter(cut => @allows(cut)).min_by(cut => cut.larger_size())
   }
 
-  for exceptions in 0..1 << span(people, key) {
-    cut = dealt(people, exceptions)
+  level = level_of(people, field)
+  piles = categories_at(level, people)
+    .map(category => people.filter(p => path(p)[level] == category))
+    .sorted_by(pile => -pile.size)
+  for exceptions in 0..1 << (piles.size - 1) {
+    cut = dealt(piles, exceptions, people)
     if @allows(cut) { return cut }
   }
 
   none
 }
 
-fn Survey.plain_split(self, people: [Person], keys: [Int]) -> List<List<Person>> {
-  var widest_first = keys.filter(key => span(people, key) > 0)
+fn Survey.plain_split(self, people: [Person], fields: [Field]) -> List<List<Person>> {
+  var widest_first = fields.filter(field => @span(people, field) > 0)
   widest_first.sort_with(
-    (a, b) => span(people, a) * span(@staff, b) > span(people, b) * span(@staff, a)
+    (a, b) => @span(people, a) * @span(@staff, b) > @span(people, b) * @span(@staff, a)
   )
-  for key in widest_first {
-    if @plain_cut(people, key) is some(cut) {
-      return @plain_split(cut.first, keys) + @plain_split(cut.second, keys)
+  for field in widest_first {
+    if @plain_cut(people, field) is some(cut) {
+      return @plain_split(cut.first, fields) + @plain_split(cut.second, fields)
     }
   }
 
@@ -272,18 +331,17 @@ test "ordered keys are cut just as a plain version cuts them" (recipe: Recipe) {
   staff = survey.staff
   if not survey.accepts(staff) { return }
 
-  expect survey.split(staff, ordered_keys()).map(group => people_in(group, staff))
-    == survey.plain_split(staff, [0, 1])
+  expect survey.split(staff, [:age, :tenure]).map(group => people_in(group, staff))
+    == survey.plain_split(staff, [:age, :tenure])
 }
 
-fn check_cuts(survey: Survey) {
+fn check_cuts(survey: Survey, fields: [Field] = plain_fields) {
   staff = survey.staff
   if not survey.accepts(staff) { return }
 
-  // Ties go to the key that's listed first, so the offices are tried at both ends.
-  for order in [[0, 1, 2], [2, 1, 0]] {
-    keys = order.map(key => all_keys()[key])
-    expect survey.split(staff, keys).map(group => people_in(group, staff))
+  // Ties go to the key that's listed first, so the keys are tried both ways round.
+  for order in [copy fields, fields.reversed()] {
+    expect survey.split(staff, order).map(group => people_in(group, staff))
       == survey.plain_split(staff, order)
   }
 }
@@ -298,4 +356,80 @@ test "full surveys are cut just as a plain version cuts them" {
 
 test "tight surveys are cut just as a plain version cuts them" {
   check_cuts(tight_survey(each(0..80)))
+}
+
+// Gives the staff pay, countries and teams. Offices and teams have namesakes in other places, and
+// the starts may be repeated, out of order, or leave bands empty.
+fn Survey.with_pay_and_places(self, seed: u64) -> Survey {
+  var rng = random.new(seed)
+  (countries, teams) = (1 + rng.below(4), 1 + rng.below(3))
+  staff = @staff.map(person => Person {
+    ..person,
+    pay: rng.below(5).pow(2) - 4 + rng.below(2),
+    country: min(rng.below(countries), rng.below(countries)),
+    team: rng.below(teams),
+  })
+
+  Survey { ..self, staff, starts: List.filled_by(rng.below(8), _ => rng.below(22) - 6) }
+}
+
+// Any two keys, which may be the same one twice, or all five.
+fn mixed_fields(seed: u64) -> List<Field> {
+  first = all_fields.get(Int(seed % 6)) else return all_fields
+  [first, all_fields[Int(seed / 6 % 5)]]
+}
+
+fn check_mixed(survey: Survey, seed: u64) {
+  mixed = survey.with_pay_and_places(seed)
+  for fields in [mixed_fields(seed), [:pay, :place]] {
+    check_rules(mixed, fields)
+    check_cuts(mixed, fields)
+  }
+}
+
+test "banded and nested keys keep every rule, and are cut as a plain version cuts them" (
+  recipe: Recipe,
+  seed: u64,
+) {
+  check_mixed(recipe.survey(), seed)
+}
+
+test "banded and nested keys do so in full surveys too" {
+  seed = each(0..300)
+  check_mixed(full_survey(seed), u64(seed))
+}
+
+test "a level with many categories is divided like a categorical key" {
+  survey = tight_survey(each(0..40))
+  check_rules(survey, [:place])
+  check_cuts(survey, [:place])
+}
+
+test "changing pay within its band changes nothing" {
+  seed = each(0..200)
+  survey = full_survey(seed).with_pay_and_places(u64(seed))
+  if not survey.accepts(survey.staff) { return }
+
+  var changed = copy survey.staff, rng = random.new(u64(seed))
+  for edit person in changed {
+    moved = Person { ..person, pay: person.pay + rng.below(11) - 5 }
+    if survey.number(moved, :pay) == survey.number(person, :pay) { person.pay = moved.pay }
+  }
+
+  expect survey.split(changed, all_fields) == survey.split(survey.staff, all_fields)
+}
+
+// This doesn't ask the plain version, which could have misread the rule in the same way.
+test "a group that spans two places at some level has the whole of each" {
+  seed = each(0..200)
+  survey = full_survey(seed).with_pay_and_places(u64(seed))
+  if not survey.accepts(survey.staff) { return }
+
+  for group in survey.split(survey.staff, [:place]) {
+    for depth in 1..=2 {
+      places = Set.of(people_in(group, survey.staff).map(p => copy path(p)[..depth]))
+      if places.size == 1 { continue }
+      expect survey.staff.count(p => places.has(path(p)[..depth])) == group.members.size
+    }
+  }
 }
