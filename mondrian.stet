@@ -164,12 +164,12 @@ pub fn fits<Record>(record: Record, keys: [Key<Record>], description: Descriptio
     // This saves the prover a long search for each term's key.
     prove every at in 0..terms.size { has_key_of_its_kind(keys, terms, at) }
 
-    return every at, term in terms { covers(term.extent, keys[at].value(record)) }
+    return every at, term in terms { keys[at].fits(record, term.extent) }
   }
 
   // Every term is paired first, so that a record that fails on one can't hide a wrong key.
   paired = List.filled_by(terms.size, at => position_of_key(keys, terms, at))
-  every at, term in terms { covers(term.extent, keys[paired[at]].value(record)) }
+  every at, term in terms { keys[paired[at]].fits(record, term.extent) }
 }
 
 // Finds the key that goes with one term. It panics if there's none, or it's of the wrong kind.
@@ -220,6 +220,17 @@ fn Key.suits(self, extent: Extent) -> Bool {
     :number(_) | :band(_, _) => extent is :range(_, _) | :bands(_, _)
     :category(_) => extent is :one_of(_)
     :path(levels) => extent is :branch(branch) and branch.level_count == levels.size
+  }
+}
+
+// Each arm calls `covers` itself, which is faster than making a value of any kind first.
+fn Key.fits(self, record: Record, extent: Extent) -> Bool {
+  claim result == covers(extent, @value(record))
+
+  match @reader {
+    :number(number_of) | :band(number_of, _) => covers(extent, :number(number_of(record)))
+    :category(category_of) => covers(extent, :category(category_of(record)))
+    :path(_) => covers(extent, @value(record))
   }
 }
 
