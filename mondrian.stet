@@ -9,7 +9,7 @@ import ./src/cut { is_true }
 import ./src/description as descriptions { Value, covers }
 import ./src/levels { Levels }
 import ./src/minimums as limits { Minimums, variety_of }
-import ./src/partition { Leaf }
+import ./src/partition { Cell, Leaf }
 
 pub type Description = descriptions.Description
 pub type Term = descriptions.Term
@@ -133,6 +133,14 @@ pub fn split<Record>(
     obstacles_become_reasons(leaves[at], group, keys, columns, minimums, search_limit)
   }
 
+  prove every at, group in groups {
+    every member in group.members {
+      member < records.size and is_fit(records[member], keys, group.description)
+    }
+  } by {
+    members_fit(leaves[at].cell, group, records, keys, columns)
+  }
+
   proof fitting_keeps_equals_together(records, keys, groups)
   groups
 }
@@ -230,15 +238,15 @@ fn Key.fits(self, record: Record, extent: Extent) -> Bool {
   match @reader {
     :number(number_of) | :band(number_of, _) => covers(extent, :number(number_of(record)))
     :category(category_of) => covers(extent, :category(category_of(record)))
-    :path(_) => covers(extent, @value(record))
+    :path(levels) => covers(extent, :path(path_of(record, levels)))
   }
 }
 
-fn Key.value(self, record: Record) -> Value {
+spec fn Key.value(self, record: Record) -> Value {
   match @reader {
     :number(number_of) | :band(number_of, _) => :number(number_of(record))
     :category(category_of) => :category(category_of(record))
-    :path(levels) => :path(levels.map(category_of => category_of(record)))
+    :path(levels) => :path(path_of(record, levels))
   }
 }
 
@@ -250,9 +258,32 @@ fn Key.column(self, records: [Record]) -> Column {
     :number(number_of) => :numbers(records.map(record => number_of(record)))
     :category(category_of) => :categories(records.map(record => category_of(record)))
     :band(number_of, starts) => :banded(Bands(starts, records.map(record => number_of(record))))
-    :path(levels) =>
-      :nested(Levels(levels.map(category_of => records.map(record => category_of(record)))))
+    :path(levels) => :nested(Levels(categories_by_level(records, levels)))
   }
+}
+
+fn path_of<Record>(record: Record, levels: [fn(Record) -> Text]) -> List<Text> {
+  claim result.size == levels.size
+  claim every at, category in result { category == category_at(at, record, levels) }
+
+  List.filled_by(levels.size, at => category_at(at, record, levels))
+}
+
+fn categories_by_level<Record>(
+  records: [Record],
+  levels: [fn(Record) -> Text],
+) -> List<List<Text>> {
+  claim result.size == levels.size and every level in result { level.size == records.size }
+  claim every at, level in result {
+    every place, record in records { level[place] == category_at(at, record, levels) }
+  }
+
+  List.filled_by(levels.size, at => records.map(record => category_at(at, record, levels)))
+}
+
+// Stet can't prove the two claims above if their loops call a level's function directly.
+fn category_at<Record>(level: Int, record: Record, levels: [fn(Record) -> Text]) -> Text {
+  levels[level](record)
 }
 
 fn positions(count: Size) -> List<Size> {
@@ -461,6 +492,30 @@ proof fn fitting_keeps_equals_together<Record>(
     every group in groups {
       group.members.has(a) == is_fit(records[a], keys, group.description)
     }
+  }
+}
+
+proof fn members_fit<Record>(
+  cell: Cell,
+  group: Group,
+  records: [Record],
+  keys: [Key<Record>],
+  columns: [Column],
+) {
+  require cell.is_described(columns), columns.size == keys.size
+  require group.members == cell.members, every member in group.members { member < records.size }
+  require group.description.terms.size == keys.size
+  require every at, term in group.description.terms { term.extent == cell.extents[at] }
+  require every at, key in keys {
+    every member, record in records { columns[at].stands_for(member, key.value(record)) }
+  }
+
+  claim every member in group.members { is_fit(records[member], keys, group.description) }
+
+  prove every at, key in keys {
+    every member in group.members { covers(cell.extents[at], key.value(records[member])) }
+  } by {
+    columns[at].extent_has_members(cell.extents[at], cell.members)
   }
 }
 

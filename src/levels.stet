@@ -16,10 +16,24 @@ pub fn Levels.new(take categories: List<List<Text>>) -> Levels {
   // A path's id is the position of the first record that has it.
   var first_with = Map<List<Text>, Size>(), path_ids = List<Size>()
   for record in 0..categories[0].size {
+    invariant path_ids.size == record
+    invariant every at, id in path_ids { first_with.get(path_of(at, categories)) == id }
+    invariant every path: List<Text> {
+      if first_with.get(path) is some(id) { id < record and path == path_of(id, categories) }
+    }
+
     path = categories.map(level => level[record])
+    prove path == path_of(record, categories)
     path_ids.push(first_with.get_or_insert(path, record))
   }
 
+  prove every a in 0..path_ids.size {
+    every b in 0..path_ids.size {
+      (path_ids[a] == path_ids[b]) == (path_of(a, categories) == path_of(b, categories))
+    }
+  }
+
+  proof equal_paths_agree(categories, path_ids.size)
   Levels { categories, path_ids }
 }
 
@@ -43,7 +57,15 @@ pub fn Levels.count_paths(self, members: [Size]) -> Size {
   claim result == @path_count(members)
 
   var seen = Set<Size>()
-  for member in members { seen.add(@path_ids[member]) }
+  for at, member in members {
+    invariant seen.size == @path_count(members[..at])
+    invariant every id: Size {
+      seen.has(id) == any other in members[..at] { @path_ids.get(other) == id }
+    }
+
+    seen.add(@path_ids[member])
+  }
+
   seen.size
 }
 
@@ -87,4 +109,17 @@ pub spec fn Levels.path_count(self, members: [Size]) -> Int {
   earlier = members[..members.size - 1]
   is_new = every other in earlier { not agree(@categories, @categories.size, other, last) }
   @path_count(earlier) + Int(is_new)
+}
+
+spec fn path_of(record: Int, categories: [List<Text>]) -> [Text] {
+  categories.map(level => level.get(record) else "")
+}
+
+proof fn equal_paths_agree(categories: [List<Text>], record_count: Int) {
+  require every level in categories { level.size == record_count }
+  claim every a in 0..record_count {
+    every b in 0..record_count {
+      (path_of(a, categories) == path_of(b, categories)) == agree(categories, categories.size, a, b)
+    }
+  }
 }

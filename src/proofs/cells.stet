@@ -19,4 +19,42 @@ proof fn separate_cells_are_apart(
   require key < columns.size,
     columns[key].to_cut(cell.members).separates(first.members, second.members)
   claim are_apart(first, second)
+
+  prove every member in first.members { cell.members.has(member) }
+  prove every member in second.members { cell.members.has(member) }
+
+  separate_extents_are_disjoint(
+    columns[key],
+    first.extents[key],
+    second.extents[key],
+    first.members,
+    second.members,
+    cell.members,
+  )
+}
+
+proof fn separate_extents_are_disjoint(
+  column: Column,
+  a: Extent,
+  b: Extent,
+  first: [Size],
+  second: [Size],
+  members: [Size],
+) {
+  require column.is_spanned_by(a, first), column.is_spanned_by(b, second)
+  require column.to_cut(members).separates(first, second)
+  require every member in first { members.has(member) },
+    every member in second { members.has(member) }
+  claim are_disjoint(a, b)
+
+  match column {
+    :numbers(_) => prove are_disjoint(a, b)
+    :categories(_) => prove are_disjoint(a, b)
+    :banded(_) => prove are_disjoint(a, b)
+    :nested(levels) => {
+      prove levels.first_difference(first) >= levels.first_difference(members)
+      prove levels.first_difference(second) >= levels.first_difference(members)
+      prove are_disjoint(a, b)
+    }
+  }
 }
