@@ -21,9 +21,9 @@ pub type Shortfall = limits.Shortfall
 pub type Obstacle = limits.Obstacle
 
 // One way of telling records apart. Make one with `ordered`, `categorical`, `banded` or `nested`.
-pub type Key<Record> { pub readonly name: Text, reader: Reader<Record> }
+pub type Key<Record> { pub readonly name: Text, internal reader: Reader<Record> }
 
-type Reader<Record> =
+internal type Reader<Record> =
   | number(fn(Record) -> Int)
   | category(fn(Record) -> Text)
   | band(fn(Record) -> Int, List<Int>)
@@ -242,7 +242,7 @@ fn Key.fits(self, record: Record, extent: Extent) -> Bool {
   }
 }
 
-spec fn Key.value(self, record: Record) -> Value {
+internal spec fn Key.value(self, record: Record) -> Value {
   match @reader {
     :number(number_of) | :band(number_of, _) => :number(number_of(record))
     :category(category_of) => :category(category_of(record))
@@ -250,7 +250,7 @@ spec fn Key.value(self, record: Record) -> Value {
   }
 }
 
-fn Key.column(self, records: [Record]) -> Column {
+internal fn Key.column(self, records: [Record]) -> Column {
   claim every at, record in records { result.stands_for(at, @value(record)) }
   claim @is_read_into(result)
 

@@ -78,9 +78,27 @@ pub spec fn Levels.has_path(self, member: Int, path: [Text]) -> Bool {
 }
 
 // The two records have the same categories at this many of the broadest levels.
-pub spec fn agree(categories: [List<Text>], level_count: Int, a: Int, b: Int) -> Bool {
+spec fn agree(categories: [List<Text>], level_count: Int, a: Int, b: Int) -> Bool {
   every at, level in categories {
     if at < level_count { level.get(a) == level.get(b) }
+  }
+}
+
+// A place is the start of a path, such as a country at a depth of 1, and an office at 2.
+pub spec fn Levels.are_in_one_place(self, depth: Int, members: [Size]) -> Bool {
+  every a in members {
+    every b in members { agree(@categories, depth, a, b) }
+  }
+}
+
+pub spec fn Levels.have_no_place_in_common(
+  self,
+  depth: Int,
+  first: [Size],
+  second: [Size],
+) -> Bool {
+  every a in first {
+    every b in second { not agree(@categories, depth, a, b) }
   }
 }
 
@@ -97,7 +115,7 @@ pub spec fn Levels.first_difference(self, members: [Size]) -> Int {
   @categories.find_where(level => not is_shared(level, members)) else (@categories.size - 1)
 }
 
-pub spec fn is_shared(level: [Text], members: [Size]) -> Bool {
+spec fn is_shared(level: [Text], members: [Size]) -> Bool {
   every a in members {
     every b in members { level.get(a) == level.get(b) }
   }

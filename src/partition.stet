@@ -29,6 +29,7 @@ pub fn leaves(
   proved require every column in columns { column.has_values_of(members) }
   claim never panics
   claim every leaf in result { minimums.are_met_by(leaf.cell.members) }
+  claim every leaf in result { minimums.has_answers_of(leaf.cell.members) }
   claim every leaf in result { leaf.cell.is_described(columns) }
   claim every leaf in result {
     are_true(leaf.obstacles, columns, leaf.cell.members, minimums, search_limit)
@@ -56,6 +57,7 @@ pub fn leaves(
     invariant every other in waiting { minimums.has_answers_of(other.members) }
     invariant every other in waiting { other.is_described(columns) }
     invariant every leaf in done { leaf.cell.is_described(columns) }
+    invariant every leaf in done { minimums.has_answers_of(leaf.cell.members) }
 
     // A cell is only done once every key has met a real obstacle.
     invariant every leaf in done {
@@ -218,6 +220,18 @@ fn sides(
   claim if succeeds { are_sides(result.0, result.1, column, members, minimums) }
   claim if fails :gave_up { may_outlast(search_limit, column, members) }
   claim if fails obstacle { is_true(obstacle, column, members, minimums) }
+  claim if succeeds and column is :numbers(_) | :banded(_) {
+    is_most_even_side(result.0, column.to_cut(members), members, minimums)
+  }
+
+  // A country's offices aren't divided while the group spans two countries, and so at every level.
+  claim if succeeds and column is :nested(levels) {
+    every depth in 1..=levels.categories.size {
+      if not levels.are_in_one_place(depth, members) {
+        levels.have_no_place_in_common(depth, result.0, result.1)
+      }
+    }
+  }
 
   match column {
     :numbers(numbers) => ordered_sides(numbers, members, minimums)
@@ -238,6 +252,7 @@ fn ordered_sides(numbers: [Int], members: [Size], minimums: Minimums) -> (List<S
   proved require column.has_values_of(members) and minimums.has_answers_of(members)
   claim never panics
   claim if succeeds { are_sides(result.0, result.1, column, members, minimums) }
+  claim if succeeds { is_most_even_side(result.0, column, members, minimums) }
   claim if fails obstacle { is_true(obstacle, column, members, minimums) }
 
   threshold = ordered_cut.threshold(numbers, members, minimums)
@@ -314,6 +329,19 @@ spec fn are_sides(
     and column.to_cut(members).separates(first, second)
     and minimums.are_met_by(first)
     and minimums.are_met_by(second)
+}
+
+spec fn is_most_even_side(
+  first: [Size],
+  column: Column,
+  members: [Size],
+  minimums: Minimums,
+) -> Bool {
+  opaque
+
+  any cut: Cut {
+    cut.side(true, column, members) == first and cut.is_most_even(column, members, minimums)
+  }
 }
 
 spec fn is_shared_out(members: [Size], first: [Size], second: [Size]) -> Bool {
