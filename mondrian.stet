@@ -281,8 +281,11 @@ fn categories_by_level<Record>(
   List.filled_by(levels.size, at => records.map(record => category_at(at, record, levels)))
 }
 
-// Stet can't prove the two claims above if their loops call a level's function directly.
+// Stet can't prove the claims above if their loops call a level's function directly. Without this
+// claim, `stet prove` also fails in an importer that has two functions that return categories.
 fn category_at<Record>(level: Int, record: Record, levels: [fn(Record) -> Text]) -> Text {
+  claim result == levels[level](record)
+
   levels[level](record)
 }
 
