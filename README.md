@@ -34,53 +34,100 @@ age 24 to 31, office York: 3 people
 age 47 to 60, office Bath or Leeds: 3 people
 ```
 
-demo/main.stet is a fuller example. Run it with `stet run demo/main.stet`.
+## Rows for a report
+A report usually has agreed bands, and follows the organisation's structure. A banded key is only cut between its bands, and a nested key only divides offices once their group is in one country. Both mix freely with the other kinds.
+
+```stet
+import you/mondrian
+
+data Person { age: Int, country: Text, office: Text }
+
+fn age(person: Person) -> Int { person.age }
+fn country(person: Person) -> Text { person.country }
+fn office(person: Person) -> Text { person.office }
+
+fn main() {
+  staff = [
+    Person { age: 25, country: "UK", office: "York" },
+    Person { age: 33, country: "UK", office: "York" },
+    Person { age: 28, country: "UK", office: "Bath" },
+    Person { age: 39, country: "UK", office: "Bath" },
+    Person { age: 55, country: "France", office: "Lyon" },
+    Person { age: 90, country: "France", office: "Lyon" },
+  ]
+
+  keys = [mondrian.banded("age", age, [30, 40, 50]), mondrian.nested("place", [country, office])]
+  for group in mondrian.split(staff, keys, min_size: 2) { Console.print("{group.description}") }
+}
+```
+```text
+age under 30, place UK > Bath or York
+age 50 and over, place France > Lyon
+age 30 to 39, place UK > Bath or York
+```
+
+demo/main.stet is a fuller example of all four kinds. Run it with `stet run demo/main.stet`.
 
 ## The calls
 | Call | What it does |
 |-|-|
 | `ordered(name, f)` | Makes a key from a named function that returns an Int. Give a date as a day number, and 2.5 years as 30 months. |
 | `categorical(name, f)` | Makes a key from a named function that returns a Text. |
+| `banded(name, f, starts)` | Makes a key from a named function that returns an Int, and the numbers at which a new band starts, in any order. The starts 30, 40 and 50 make four bands, from under 30 to 50 and over. |
+| `nested(name, levels)` | Makes a key from one or more named functions that return a Text, broadest first. A record's path is its categories at all the levels, so York in the UK isn't York in Canada. |
 | `split(records, keys, min_size, variety, search_limit)` | Returns the groups. The last two are optional. If the records as a whole fall short, it fails with `:too_few_records` or `:too_few_answers`. |
 | `fits(record, keys, description)` | Says whether a record fits a description. Each term is checked with the key of exactly the same name. |
 
-A group has its `members`, as positions in your list, and a `description`, with a `:range(low, high)` or `:one_of(categories)` for each key. When a description is printed, a category that could be misread is put in quotes, as in `shift "day or night" or weekend`. A group's `reasons` say, for each key, why it wasn't split further:
+A group has its `members`, as positions in your list, and a `description`, with an extent for each key:
+
+| Key | Extent | Printed |
+|-|-|-|
+| Ordered | `:range(low, high)` | `age 24 to 31` |
+| Categorical | `:one_of(categories)` | `office Bath or York` |
+| Banded | `:bands(low, high)`, which covers whole bands. Both ends are included, and one that's open is none. | `age 30 to 49`, `age under 40`, `age 40 and over` or `age any` |
+| Nested | `:branch(Branch { parents, categories, level_count })`. The members share `parents`, and have `categories` at the next level. A record fits whatever it has at deeper levels. | `place UK > York`, `place UK > Bath or York` or `place France or UK` |
+
+When a description is printed, a category that could be misread is put in quotes, as in `shift "day or night" or weekend`. A group's `reasons` say, for each key, why it wasn't split further. They speak only of the cuts that the key allows:
 
 | Obstacle | Meaning |
 |-|-|
-| `:one_value` | All of its members have the same value. |
+| `:one_value` | All of its members have the same value, or the same path. |
+| `:one_band` | All of its members are in one band. A banded key gives this in place of `:one_value`. |
 | `:too_small` | Every cut leaves a side too small. |
 | `:too_alike` | Some cuts have big enough sides, but each leaves one with too few different answers. |
-| `:gave_up` | There may be a way to divide its categories, but the search reached `search_limit`. The default is enough for any group of up to 14 categories. |
+| `:gave_up` | There may be a way to divide its categories, but the search reached `search_limit`. The default is enough for any group of up to 14 categories, at the level that's being cut if the key is nested. |
 
 You can give `fits` the keys in any order, but order still matters among keys that share a name: the first goes with the first term of that name, the second with the second, and so on. If you relabel a description, give keys with the new names.
 
-Whatever the record is, `fits` panics if the keys and terms don't pair off one to one, or if an ordered key is paired with a list of categories, or a categorical key with a range. Where there are as many keys as terms, it names a key or term that's at fault. Stet only prints a panic's values in a test or a development build, such as `stet run` makes, so a release says what's wrong without the name.
+Whatever the record is, `fits` panics if the keys and terms don't pair off one to one, or if a key is of the wrong kind for its term. Ordered and banded keys count as one kind, and the description's range decides, whatever a key's starts are. A nested key is only right for a term from a nested key with as many levels. Where there are as many keys as terms, it names a key or term that's at fault. Stet only prints a panic's values in a test or a development build, such as `stet run` makes, so a release says what's wrong without the name.
 
 ## How it splits
-Each group is cut on the widest key that has an acceptable cut. A key's width is the group's span divided by the span of all the records. A span is the highest number less the lowest, or the number of categories less one. So one category has no width, and three out of five have a width of a half.
+Each group is cut on the widest key that has an acceptable cut. A key's width is the group's span divided by the span of all the records. A span is the highest number less the lowest, or the number of categories less one. So one category has no width, and three out of five have a width of a half. On a banded key, the span is the number of steps from the lowest band to the highest, counting empty bands. On a nested key, it's the number of different paths less one.
 
 An ordered key is cut as near its median as the minimums allow. Categories are dealt out largest first, each to the smaller side, and if a side then falls short, the smallest ones are moved first. Unless you ask for variety, the larger side is at most a sixth bigger than in the most even division.
 
-A million records with three keys took 3 seconds, and 20 when each had a category of its own.
+A banded key is cut like an ordered one, but only between bands. A nested key is cut like a categorical one, at the broadest level at which the group's members differ. If that level can't be divided, no deeper one is tried.
+
+A million records with three keys took 3 seconds, and 20 when each had a category of its own. With two banded keys and a nested one they took 4 seconds, and 8 when nearly each had a path of its own.
 
 ## Before you publish
 - Publish descriptions and totals. Keep `members` and `reasons` to yourself, since a reason can hint at the answers.
 - Keep a refusal to yourself too. It says how many records or different answers there are, so it can show that everybody gave the same one.
-- A description names values that its members really have, so "age 47 to 60" shows that somebody is 60.
+- A description names values that its members really have, so "age 47 to 60" shows that somebody is 60. A banded key only shows that somebody is in its lowest band and somebody in its highest.
 - Variety only counts different answers. A group of nine yes and one no has a variety of 2, so it can still show how nearly everybody in it answered.
 - The minimums hold for one breakdown. Two breakdowns of the same people can be compared to single somebody out.
 
 ## What's proved
-`split` always ends, and never panics. It refuses a request exactly when the records as a whole fall short of the minimums. Otherwise it returns groups, and:
+All of this goes for all four kinds of key. `split` always ends, and never panics. It refuses a request exactly when the records as a whole fall short of the minimums. Otherwise it returns groups, and:
 - Every group meets the minimums.
 - Every record is in exactly one group, and fits that group's description.
-- No record fits two descriptions, even a record that wasn't among those that were split. This is about their ranges and lists. Printing them is only tested.
+- No record fits two descriptions, even a record that wasn't among those that were split. This is about their extents as data. Printing them is only tested.
 - Records that are equal on all the keys are in the same group.
-- Every group has a reason for each key. `:one_value`, `:too_small` and `:too_alike` mean just what the table says, of every possible cut. So a group can't be split any further, unless a reason is `:gave_up`.
-- With the default `search_limit` or a higher one, `:gave_up` is only given for a key on which the group has more than 14 categories.
+- Every group has a reason for each key. `:one_value`, `:one_band`, `:too_small` and `:too_alike` mean just what the table says, of every cut that the key allows. So a group can't be split any further, unless a reason is `:gave_up`.
+- With the default `search_limit` or a higher one, `:gave_up` is only given for a key on which the group has more than 14 categories. On a nested key, those are at the level that's being cut.
+- Changing records' numbers within their bands changes no group, description or reason, if no other key's values and no answers change with them.
 
-It's also proved that a group's keys are ranked widest first, with ties in your order, and that the cut that's found for an ordered key is the most even of the acceptable ones. src/cut.stet defines a cut and a true reason.
+It's also proved that a group's keys are ranked widest first, with ties in your order, and that the cut that's found for an ordered or a banded key is the most even of the acceptable ones. A cut on a nested key never divides a country's offices while their group spans two countries, and likewise at every level. src/cut.stet defines a cut and a true reason.
 
 Whenever `fits` answers:
 - There are as many keys as terms, and each term is paired with a key of its name and kind.
@@ -90,7 +137,7 @@ Whenever `fits` answers:
 **Where the proofs stop:**
 - They suppose that your key and answer functions return, that memory lasts, and that Stet's standard library is right. They don't say how long a call takes.
 - They're checked for records of type Int, with any key functions, and for the records of the demo and the scripts in test/. The package only passes a record to your functions, and never looks inside one.
-- The claims use the package's own code for reading a key's value, and for saying whether a range or a list has it. Those few lines are only tested.
+- The claims use the package's own code for making a key and reading its value, and for saying whether an extent has it. Those few lines are only tested.
 
 **Only tested:**
 - That `fits` does answer, and doesn't panic, when the keys and terms pair off, and which name it gives when they don't.
@@ -98,7 +145,7 @@ Whenever `fits` answers:
 - That a division is within a sixth of the most even one, on up to 21 categories. With variety, there's no such promise, and 120 records can be divided into 89 and 31 where 60 and 60 would do.
 - That the search stops at `search_limit`, and that with more than 14 categories it doesn't give up before then.
 - That a large variety doesn't take much more time or memory than a small one, up to a variety of 20,000.
-- That a description's categories can be read back from its printed text, so that different groups are printed differently.
-- That the order of the records doesn't matter, that descriptions are as narrow as they can be, the numbers in a refusal, and the rest of the printed text.
+- That a description's categories and levels can be read back from its printed text, so that different groups are printed differently.
+- That the order of the records doesn't matter, that descriptions are as narrow as their keys allow and cover whole bands, the numbers in a refusal, and the rest of the printed text.
 
-`stet add` reports three calls of `panic`, some guards and a loop that may not end, since it doesn't read the claims, which rule them all out for `split`. One panic is a second count of each cut's sides, kept as a safeguard. The other two are for `fits` with the wrong keys. Your program's first `stet prove` repeats much of the package's proof, which took 30 seconds on four cores.
+`stet add` reports four calls of `panic`, some guards and a loop that may not end, since it doesn't read the claims, which rule them all out for `split`. One panic is a second count of each cut's sides, kept as a safeguard, and one is for measuring an extent of the wrong kind. The other two are for `fits` with the wrong keys. One of the guards makes `nested` panic if it's given no levels. Your program's first `stet prove` repeats much of the package's proof, which took 30 seconds on four cores.
