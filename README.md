@@ -148,4 +148,4 @@ Whenever `fits` answers:
 - That a description's categories and levels can be read back from its printed text, so that different groups are printed differently.
 - That the order of the records doesn't matter, that descriptions are as narrow as their keys allow and cover whole bands, the numbers in a refusal, and the rest of the printed text.
 
-`stet add` reports four calls of `panic`, some guards and a loop that may not end, since it doesn't read the claims, which rule them all out for `split`. One panic is a second count of each cut's sides, kept as a safeguard, and one is for measuring an extent of the wrong kind. The other two are for `fits` with the wrong keys. One of the guards makes `nested` panic if it's given no levels. Your program's first `stet prove` repeats much of the package's proof, which took 30 seconds on four cores.
+`stet add` reports four calls of `panic`, some guards and a loop that may not end, since it doesn't read the claims, which rule them all out for `split`. One panic is a second count of each cut's sides, kept as a safeguard, and one is for measuring an extent of the wrong kind. The other two are for `fits` with the wrong keys. One of the guards makes `nested` panic if it's given no levels. Your program's first `stet prove` repeats much of the package's proof, which took 45 seconds on four cores.
