@@ -514,12 +514,6 @@ proof fn members_fit<Record>(
   }
 
   claim every member in group.members { is_fit(records[member], keys, group.description) }
-
-  prove every at, key in keys {
-    every member in group.members { covers(cell.extents[at], key.value(records[member])) }
-  } by {
-    columns[at].extent_has_members(cell.extents[at], cell.members)
-  }
 }
 
 proof fn obstacles_become_reasons<Record>(

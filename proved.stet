@@ -27,8 +27,6 @@ pub proof fn numbers_within_a_band_are_ignored<Record>(
   prove every key in keys { key.column(records) == key.column(changed) } by {
     alike_records_make_one_column(key, records, changed)
   }
-
-  prove keys.map(key => key.column(records)) == keys.map(key => key.column(changed))
 }
 
 // Each record keeps its value, or for a banded key, stays on the same side of every start.

@@ -1,6 +1,6 @@
 // Every record's value for one key. From here on, a record is just its position.
 import ./bands { Bands }
-import ./description { Branch, Extent, Value, covers }
+import ./description { Branch, Extent, Value }
 import ./levels { Levels }
 
 pub type Column = numbers(List<Int>) | categories(List<Text>) | banded(Bands) | nested(Levels)
@@ -135,15 +135,6 @@ pub spec fn Column.is_spanned_by(self, extent: Extent, members: [Size]) -> Bool 
       }
     }
     :nested(levels) => extent is :branch(branch) and is_branch_of(branch, levels, members)
-  }
-}
-
-pub proof fn Column.extent_has_members(self, extent: Extent, members: [Size]) {
-  require @is_spanned_by(extent, members)
-  claim every member in members {
-    every value: Value {
-      if @stands_for(member, value) { covers(extent, value) }
-    }
   }
 }
 

@@ -23,14 +23,7 @@ pub fn Levels.new(take categories: List<List<Text>>) -> Levels {
     }
 
     path = categories.map(level => level[record])
-    prove path == path_of(record, categories)
     path_ids.push(first_with.get_or_insert(path, record))
-  }
-
-  prove every a in 0..path_ids.size {
-    every b in 0..path_ids.size {
-      (path_ids[a] == path_ids[b]) == (path_of(a, categories) == path_of(b, categories))
-    }
   }
 
   proof equal_paths_agree(categories, path_ids.size)

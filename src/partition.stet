@@ -57,7 +57,6 @@ pub fn leaves(
     invariant every other in waiting { minimums.has_answers_of(other.members) }
     invariant every other in waiting { other.is_described(columns) }
     invariant every leaf in done { leaf.cell.is_described(columns) }
-    invariant every leaf in done { minimums.has_answers_of(leaf.cell.members) }
 
     // A cell is only done once every key has met a real obstacle.
     invariant every leaf in done {
@@ -178,7 +177,6 @@ fn try_keys(
 
   var obstacles = List.filled(columns.size, Obstacle.one_value)
   for at, key in keys {
-    invariant obstacles.size == columns.size
     invariant every tried in keys[..at] {
       is_true(obstacles[tried], columns[tried], cell.members, minimums)
         and if obstacles[tried] is :gave_up {

@@ -20,9 +20,6 @@ proof fn separate_cells_are_apart(
     columns[key].to_cut(cell.members).separates(first.members, second.members)
   claim are_apart(first, second)
 
-  prove every member in first.members { cell.members.has(member) }
-  prove every member in second.members { cell.members.has(member) }
-
   separate_extents_are_disjoint(
     columns[key],
     first.extents[key],
@@ -54,7 +51,6 @@ proof fn separate_extents_are_disjoint(
     :nested(levels) => {
       prove levels.first_difference(first) >= levels.first_difference(members)
       prove levels.first_difference(second) >= levels.first_difference(members)
-      prove are_disjoint(a, b)
     }
   }
 }
