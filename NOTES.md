@@ -1,13 +1,13 @@
 # Notes
 
 ## Open questions
-None.
+- What should happen when labels would let a record fit two lines? If LDS and YRK are both labelled North, or YRK is labelled York and another office's code is `York`, two groups can be printed alike. The ticket on labels doesn't say, and rule 4 forbids it. For now, `labelled_lines` fails on just those inputs, and names the two groups' descriptions. It could instead print something that tells them apart, such as the codes.
 
 ## Rules that must always hold
 1. Nobody is shown in a group that's too small, or whose answers are too alike.
 2. If the records as a whole fall short of the minimums, I get a refusal and no groups. Otherwise I get groups.
 3. Every record is in exactly one group.
-4. Every record fits its group's description, and no record fits two descriptions. That goes for the printed text too.
+4. Every record fits its group's description, and no record fits two descriptions. That goes for the printed text too, with labels or without.
 5. Records that are equal on all the keys are never separated.
 6. If I'm told that a group can't be split on a key, then it can't, and for the reason that I'm given. On a banded or a nested key, that speaks only of the cuts that the key allows.
 7. Unless I lower `search_limit`, the search never gives up on 14 categories or fewer. On a nested key, those are the categories at the level that's being cut.
@@ -16,6 +16,8 @@ None.
 10. Changing a record's number within its band changes no group, description or reason, unless another key or the answer reads that number.
 11. A nested key never divides a country's offices while their group still spans two countries, and likewise at every level.
 12. The package needs no grants. So a release of `fits` needn't name the key that's at fault.
+13. Labels change no group, description or reason, nor what `fits` says.
+14. With no labels, each line is exactly the group's printed description.
 
 ## Other rules
 - A group's shared categories are those that its members have between them, as in "office Bath or York".
@@ -37,3 +39,8 @@ None.
 - A nested key is cut only at the broadest level at which a group's members differ, just as a categorical key would be. If that fails, or the search gives up, no deeper level is tried. Its span is the number of different paths, less one, and "the same value" means the same path.
 - A nested key's term has the categories that the members share, and then those of the first level at which they differ, as in `place UK > Bath or York`. A record fits it whatever it has at deeper levels.
 - Making a nested key with no levels panics.
+- A label applies to every key of exactly its name, and to exactly its category. On a nested key, the categories above it have to match too, as they are in the records and not as they're labelled. A label with categories above it matches nothing on a categorical key.
+- A label that matches nothing is ignored, and of two for one category, the later counts. A label's text is never labelled in its turn. Keys' names, ranges and bands have no labels.
+- In a line, categories joined by "or" are ordered by their printed text, before any quoting. A label is quoted as a category with that text would be on that key.
+- Categories may share a text so long as no record could fit two lines: they may be in one group, or in groups that another key or level tells apart. In one group, the text is printed for each, as in `office North or North`.
+- Whether a record could fit two lines goes by the lines alone, so it needn't be one of the records that were split. If several pairs of lines clash, the failure names the earliest group that's in one, and the earliest that it clashes with.
