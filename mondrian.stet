@@ -7,6 +7,7 @@ import ./src/bands { Bands }
 import ./src/column { Column }
 import ./src/cut { is_true }
 import ./src/description as descriptions { Value, covers }
+import ./src/labels as labelling { Glossary }
 import ./src/levels { Levels }
 import ./src/minimums as limits { Minimums, variety_of }
 import ./src/partition { Cell, Leaf }
@@ -15,6 +16,7 @@ pub type Description = descriptions.Description
 pub type Term = descriptions.Term
 pub type Extent = descriptions.Extent
 pub type Branch = descriptions.Branch
+pub type Label = labelling.Label
 pub type Minimum = limits.Minimum
 pub type Refusal = limits.Refusal
 pub type Shortfall = limits.Shortfall
@@ -143,6 +145,13 @@ pub fn split<Record>(
 
   proof fitting_keeps_equals_together(records, keys, groups)
   groups
+}
+
+// Returns a line for each of the groups of one split, which is its printed description with labels
+// in place of its categories. If a category is labelled twice, the later label counts.
+pub fn labelled_lines(groups: [Group], labels: [Label]) -> List<Text> {
+  glossary = Glossary(labels)
+  groups.map(group => "{glossary.labelled(group.description)}")
 }
 
 // Whether a record fits a description. It needn't be one of the records that were split.

@@ -1,0 +1,128 @@
+// Checks labelled lines on small examples, from outside the package.
+import mondrian {
+  Description, Group, Key, Label, Term, banded, categorical, fits, labelled_lines, nested, ordered,
+  split,
+}
+
+data Person { office: Text, country: Text = "", team: Text = "", age: Int = 0 }
+
+fn office(person: Person) -> Text { person.office }
+fn country(person: Person) -> Text { person.country }
+fn team(person: Person) -> Text { person.team }
+fn age(person: Person) -> Int { person.age }
+
+fn by_office() -> Key<Person> { categorical("office", office) }
+fn by_place() -> Key<Person> { nested("place", [country, office]) }
+
+fn staff_in(offices: [Str]) -> List<Person> { offices.map(office => Person { office }) }
+
+fn two_at_each(places: [(Str, Str)]) -> List<Person> {
+  places.flat_map(((country, office)) => List.filled(2, Person { country, office }))
+}
+
+fn label(key: Str, category: Str, text: Str) -> Label { Label { key, category, text } }
+
+fn label_in(country: Str, category: Str, text: Str) -> Label {
+  Label { key: "place", parents: [country], category, text }
+}
+
+fn three_offices() -> List<Group> {
+  split(staff_in(["LDS", "LDS", "LDS", "YRK", "YRK", "BTH"]), [by_office()], min_size: 3)
+}
+
+fn office_names() -> List<Label> {
+  [label("office", "LDS", "Leeds"), label("office", "BTH", "Bath"), label("office", "YRK", "York")]
+}
+
+test "a category is printed by its label, or as it is if it has none" {
+  groups = three_offices()
+  expect labelled_lines(groups, office_names()) == ["office Leeds", "office Bath or York"]
+  expect labelled_lines(groups, office_names()[..2]) == ["office Leeds", "office Bath or YRK"]
+  expect labelled_lines(groups, []) == ["office LDS", "office BTH or YRK"]
+  expect labelled_lines([], office_names()).is_empty()
+}
+
+test "descriptions keep their codes, and records fit by them" {
+  groups = three_offices()
+  _ = labelled_lines(groups, office_names())
+  expect groups == three_offices() and "{groups[0].description}" == "office LDS"
+  expect fits(Person { office: "LDS" }, [by_office()], groups[0].description)
+  expect not fits(Person { office: "Leeds" }, [by_office()], groups[0].description)
+}
+
+test "labels are matched exactly, the later counts, and they decide the order" {
+  groups = split(staff_in(["01", "02", "Hull"]), [by_office()], min_size: 3)
+  labels = [
+    label("office", "01", "Aberdeen"),
+    label("office", "02", "Bath"),
+    label("office", "01", "York"),
+    label("office", "09", "Oslo"),
+    label("office", "hull", "Kingston"),
+    label("Office", "02", "Paris"),
+  ]
+
+  expect labelled_lines(groups, labels) == ["office Bath or Hull or York"]
+}
+
+test "labels are put in order before they're quoted" {
+  groups = split(staff_in(["DN", "W", ""]), [categorical("shift", office)], min_size: 3)
+  labels = [
+    label("shift", "DN", "day or night"),
+    label("shift", "W", "Sat, Sun"),
+    label("shift", "", "Not given"),
+  ]
+
+  expect labelled_lines(groups, labels) == [`shift Not given or "Sat, Sun" or "day or night"`]
+}
+
+test "on a nested key, a label is for a category under the ones above it" {
+  staff = two_at_each([("US", "CA"), ("US", "NY"), ("CA", "ON")])
+  labels = [
+    label("place", "US", "America"),
+    label("place", "CA", "Canada"),
+    label_in("US", "CA", "California"),
+    label_in("US", "ON", "Oneida"),
+  ]
+
+  expect labelled_lines(split(staff, [by_place()], min_size: 2), labels)
+    == ["place America > California", "place America > NY", "place Canada > ON"]
+  expect labelled_lines(split(staff, [by_place()], min_size: 3), labels)
+    == ["place America or Canada"]
+}
+
+test "a label with > in it is only quoted on a nested key" {
+  staff = List.filled(2, Person { country: "UK", office: "HQ", team: "T" })
+  groups = split(staff, [by_place(), categorical("team", team)], min_size: 2)
+  labels = [label_in("UK", "HQ", "North > East"), label("team", "T", "Sales > Retail")]
+  expect labelled_lines(groups, labels) == [`place UK > "North > East", team Sales > Retail`]
+}
+
+test "other keys, ranges and bands are printed as they were" {
+  staff = List.filled(2, Person { office: "31", team: "31", age: 31 })
+  labels = [label("office", "31", "York"), label("age", "31", "Thirties")]
+  others: List<Key<Person>> = [by_office(), categorical("team", team)]
+  expect labelled_lines(split(staff, [ordered("age", age)] + others, min_size: 2), labels)
+    == ["age 31, office York, team 31"]
+  expect labelled_lines(split(staff, [banded("age", age, [30, 40])] + others, min_size: 2), labels)
+    == ["age 30 to 39, office York, team 31"]
+  expect labelled_lines(split(staff, [], min_size: 2), labels) == ["all records"]
+}
+
+test "a label's text isn't labelled in its turn, or matched as a parent" {
+  groups = split(two_at_each([("A", "x"), ("B", "x")]), [by_place()], min_size: 2)
+  labels = [label("place", "A", "B"), label("place", "B", "A"), label_in("A", "x", "y")]
+  expect labelled_lines(groups, labels) == ["place B > y", "place A > x"]
+}
+
+test "a label applies to every key of its name, but one with parents only to a nested key" {
+  keys = [by_place(), categorical("place", country), categorical("place", office)]
+  groups = split(two_at_each([("UK", "HQ")]), keys, min_size: 2)
+  expect labelled_lines(groups, [label("place", "UK", ""), label_in("UK", "HQ", "Leeds")])
+    == [`place "" > Leeds, place "", place HQ`]
+}
+
+test "with no labels, even a description that was made by hand is printed as it is" {
+  description = Description { terms: [Term { key: "office", extent: :one_of(["YRK", "BTH"]) }] }
+  expect labelled_lines([Group { members: [], description, reasons: [] }], [])
+    == ["office YRK or BTH"]
+}
