@@ -10,6 +10,7 @@ import ./src/description as descriptions { Value, covers }
 import ./src/labels as labelling { Glossary }
 import ./src/levels { Levels }
 import ./src/minimums as limits { Minimums, variety_of }
+import ./src/overlap { first_overlap }
 import ./src/partition { Cell, Leaf }
 
 pub type Description = descriptions.Description
@@ -147,11 +148,32 @@ pub fn split<Record>(
   groups
 }
 
+// Two groups whose lines a record could both fit, because different categories have one text.
+pub data Clash { first: Description, second: Description }
+
+pub Clash is Shown {
+  fn text(self) -> Text {
+    "with these labels, a record could fit the lines of both `{@first}` and `{@second}`"
+  }
+}
+
 // Returns a line for each of the groups of one split, which is its printed description with labels
 // in place of its categories. If a category is labelled twice, the later label counts.
-pub fn labelled_lines(groups: [Group], labels: [Label]) -> List<Text> {
+//
+// Categories may share a text, but it fails if a record could then fit two of the lines.
+pub fn labelled_lines(groups: [Group], labels: [Label]) -> List<Text> fails Clash {
+  require every group in groups {
+    group.description.terms.size == groups[0].description.terms.size
+  }
+
   glossary = Glossary(labels)
-  groups.map(group => "{glossary.labelled(group.description)}")
+  labelled = groups.map(group => glossary.labelled(group.description))
+  is_changed = any at, group in groups { labelled[at] != group.description }
+  if is_changed and first_overlap(labelled) is some((first, second)) {
+    fail Clash { first: groups[first].description, second: groups[second].description }
+  }
+
+  labelled.map(description => "{description}")
 }
 
 // Whether a record fits a description. It needn't be one of the records that were split.

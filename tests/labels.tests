@@ -1,7 +1,7 @@
 // Checks labelled lines on small examples, from outside the package.
 import mondrian {
-  Description, Group, Key, Label, Term, banded, categorical, fits, labelled_lines, nested, ordered,
-  split,
+  Clash, Description, Group, Key, Label, Term, banded, categorical, fits, labelled_lines, nested,
+  ordered, split,
 }
 
 data Person { office: Text, country: Text = "", team: Text = "", age: Int = 0 }
@@ -125,4 +125,62 @@ test "with no labels, even a description that was made by hand is printed as it 
   description = Description { terms: [Term { key: "office", extent: :one_of(["YRK", "BTH"]) }] }
   expect labelled_lines([Group { members: [], description, reasons: [] }], [])
     == ["office YRK or BTH"]
+}
+
+// Returns the descriptions of the two groups that clash.
+fn clash_of(groups: [Group], labels: [Label]) -> (Text, Text)? {
+  _ = labelled_lines(groups, labels) catch clash { return ("{clash.first}", "{clash.second}") }
+  none
+}
+
+test "labels that would let a record fit two lines are refused" {
+  groups = three_offices()
+  clash = Clash { first: groups[0].description, second: groups[1].description }
+  expect "{clash}"
+    == "with these labels, a record could fit the lines of both "
+      + "`office LDS` and `office BTH or YRK`"
+
+  both_north = [label("office", "LDS", "North"), label("office", "YRK", "North")]
+  expect clash_of(groups, both_north) == ("office LDS", "office BTH or YRK")
+  expect clash_of(groups, [label("office", "LDS", "BTH")]) == ("office LDS", "office BTH or YRK")
+}
+
+test "a label that's overridden, or that matches nothing, clashes with none" {
+  labels = [label("office", "LDS", "York"), label("office", "HUL", "York")] + office_names()
+  expect labelled_lines(three_offices(), labels) == ["office Leeds", "office Bath or York"]
+}
+
+test "categories in one group may share a text" {
+  labels = [label("office", "BTH", "Other"), label("office", "YRK", "Other")]
+  expect labelled_lines(three_offices(), labels) == ["office LDS", "office Other or Other"]
+}
+
+test "groups may share a text just so long as another key tells them apart" {
+  labels = [label("office", "LDS", "North"), label("office", "YRK", "North")]
+  leeds = [20, 29].map(age => Person { office: "LDS", age })
+  later = [30, 39].map(age => Person { office: "YRK", age })
+  keys = [by_office(), ordered("age", age)]
+  expect labelled_lines(split(leeds + later, keys, min_size: 2), labels)
+    == ["office North, age 20 to 29", "office North, age 30 to 39"]
+
+  touching = [29, 39].map(age => Person { office: "YRK", age })
+  expect clash_of(split(leeds + touching, keys, min_size: 2), labels)
+    == ("office LDS, age 20 to 29", "office YRK, age 29 to 39")
+  expect clash_of(split(leeds + later, [by_office(), banded("age", age, [35])], 2), labels)
+    == ("office LDS, age under 35", "office YRK, age any")
+}
+
+test "branches may share a text if another level tells them apart" {
+  groups = split(two_at_each([("CA", "Y1"), ("UK", "Y2")]), [by_place()], min_size: 2)
+  yorks = [label_in("CA", "Y1", "York"), label_in("UK", "Y2", "York")]
+  one_country = [label("place", "CA", "UK")]
+  expect labelled_lines(groups, yorks) == ["place CA > York", "place UK > York"]
+  expect labelled_lines(groups, one_country) == ["place UK > Y1", "place UK > Y2"]
+  expect clash_of(groups, yorks[..] + one_country) == ("place CA > Y1", "place UK > Y2")
+}
+
+test "a line that stops at a country clashes with one for an office there" {
+  staff = two_at_each([("GB", "York"), ("GB", "York"), ("FR", "Lyon"), ("UK", "Bath")])
+  expect clash_of(split(staff, [by_place()], min_size: 4), [label("place", "GB", "UK")])
+    == ("place GB > York", "place FR or UK")
 }
