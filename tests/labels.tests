@@ -90,6 +90,19 @@ test "on a nested key, a label is for a category under the ones above it" {
     == ["place America or Canada"]
 }
 
+test "any level can have labels, and each needs all of the categories above it" {
+  staff = ["T", "U"].map(team => Person { country: "UK", office: "HQ", team })
+  groups = split(staff, [nested("place", [country, office, team])], min_size: 2)
+  labels = [
+    label_in("UK", "HQ", "Head office"),
+    Label { key: "place", parents: ["UK", "HQ"], category: "U", text: "Sales" },
+    label_in("HQ", "T", "Audit"),
+    label("place", "T", "Legal"),
+  ]
+
+  expect labelled_lines(groups, labels) == ["place UK > Head office > Sales or T"]
+}
+
 test "a label with > in it is only quoted on a nested key" {
   staff = List.filled(2, Person { country: "UK", office: "HQ", team: "T" })
   groups = split(staff, [by_place(), categorical("team", team)], min_size: 2)
