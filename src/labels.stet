@@ -44,5 +44,5 @@ fn Glossary.texts_for(self, key: Str, parents: [Text], categories: [Text]) -> Li
 }
 
 fn Glossary.text_for(self, key: Str, parents: [Text], category: Str) -> Text {
-  @texts.get((key, parents, category)) else category
+  @texts.get((key, copy parents, category)) else category
 }
