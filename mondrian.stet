@@ -166,6 +166,18 @@ pub fn labelled_lines(groups: [Group], labels: [Label]) -> List<Text> fails Clas
     group.description.terms.size == groups[0].description.terms.size
   }
 
+  claim if labels.is_empty() { succeeds }
+  claim if succeeds { result.size == groups.size }
+  claim if succeeds and labels.is_empty() {
+    every at, group in groups { result[at] == "{group.description}" }
+  }
+
+  claim if succeeds {
+    every at, group in groups {
+      result[at] == "{Glossary(labels).labelled(group.description)}"
+    }
+  }
+
   glossary = Glossary(labels)
   labelled = groups.map(group => glossary.labelled(group.description))
   is_changed = any at, group in groups { labelled[at] != group.description }

@@ -9,8 +9,14 @@ pub data Label { key: Text, parents: List<Text> = [], category: Text, text: Text
 pub type Glossary { texts: Map<(Text, List<Text>, Text), Text> }
 
 pub fn Glossary.new(labels: [Label]) -> Glossary {
+  claim result.is_of(labels)
+
   var texts = Map<(Text, List<Text>, Text), Text>()
-  for label in labels {
+  for at, label in labels {
+    invariant every entry: (Text, List<Text>, Text) {
+      texts.get(entry) == last_label(labels[..at], entry.0, entry.1, entry.2)
+    }
+
     texts[(label.key, label.parents, label.category)] = label.text
   }
 
@@ -19,12 +25,22 @@ pub fn Glossary.new(labels: [Label]) -> Glossary {
 
 // The result is only for printing, since records don't have its categories.
 pub fn Glossary.labelled(self, description: Description) -> Description {
+  claim result.terms.size == description.terms.size
+  claim every at, term in description.terms {
+    result.terms[at].key == term.key and @is_labelled(result.terms[at].extent, term)
+  }
+
+  claim if @has_no_labels() { result == description }
+
   Description {
     terms: description.terms.map(term => Term { key: term.key, extent: @extent_for(term) }),
   }
 }
 
 fn Glossary.extent_for(self, term: Term) -> Extent {
+  claim @is_labelled(result, term)
+  claim if @has_no_labels() { result == term.extent }
+
   match term.extent {
     :range(_, _) | :bands(_, _) => term.extent
     :one_of(categories) => :one_of(@texts_for(term.key, [], categories))
@@ -38,6 +54,9 @@ fn Glossary.extent_for(self, term: Term) -> Extent {
 
 // A list that no label changes keeps its order, even in a description that was made by hand.
 fn Glossary.texts_for(self, key: Str, parents: [Text], categories: [Text]) -> List<Text> {
+  claim @are_labelled(result, key, parents, categories)
+  claim if @has_no_labels() { result == categories }
+
   var texts = categories.map(category => @text_for(key, parents, category))
   if texts != categories { texts.sort() }
   texts
@@ -45,4 +64,43 @@ fn Glossary.texts_for(self, key: Str, parents: [Text], categories: [Text]) -> Li
 
 fn Glossary.text_for(self, key: Str, parents: [Text], category: Str) -> Text {
   @texts.get((key, copy parents, category)) else category
+}
+
+spec fn last_label(labels: [Label], key: Str, parents: [Text], category: Str) -> Text? {
+  last = labels.last() else return none
+  if last.key == key and last.parents == parents and last.category == category { return last.text }
+  last_label(labels[..labels.size - 1], key, parents, category)
+}
+
+pub spec fn Glossary.is_of(self, labels: [Label]) -> Bool {
+  every entry: (Text, List<Text>, Text) {
+    @texts.get(entry) == last_label(labels, entry.0, entry.1, entry.2)
+  }
+}
+
+pub spec fn Glossary.has_no_labels(self) -> Bool { @is_of([]) }
+
+pub spec fn Glossary.is_labelled(self, extent: Extent, term: Term) -> Bool {
+  match term.extent {
+    :range(_, _) | :bands(_, _) => extent == term.extent
+    :one_of(codes) => extent is :one_of(texts) and @are_labelled(texts, term.key, [], codes)
+    :branch(codes) => extent is :branch(texts)
+      and texts.level_count == codes.level_count
+      and texts.parents.size == codes.parents.size
+      and @are_labelled(texts.categories, term.key, codes.parents, codes.categories)
+      and every at, code in codes.parents {
+        texts.parents[at] == @text_for(term.key, codes.parents[..at], code)
+      }
+  }
+}
+
+spec fn Glossary.are_labelled(
+  self,
+  texts: [Text],
+  key: Str,
+  parents: [Text],
+  codes: [Text],
+) -> Bool {
+  is_permutation(texts, codes.map(code => @text_for(key, parents, code)))
+    and (texts == codes or texts.is_sorted())
 }
