@@ -10,7 +10,7 @@ import ./src/description as descriptions { Value, covers }
 import ./src/labels as labelling { Glossary }
 import ./src/levels { Levels }
 import ./src/minimums as limits { Minimums, variety_of }
-import ./src/overlap { first_overlap }
+import ./src/overlap as overlaps { first_overlap, has_values, overlap }
 import ./src/partition { Cell, Leaf }
 
 pub type Description = descriptions.Description
@@ -178,6 +178,27 @@ pub fn labelled_lines(groups: [Group], labels: [Label]) -> List<Text> fails Clas
     }
   }
 
+  // Labels never put one record's values on two lines, and are only refused if two lines overlap.
+  claim if succeeds {
+    lines = groups.map(group => Glossary(labels).labelled(group.description))
+    every values: List<Value> {
+      every j in 0..groups.size {
+        every i in 0..j {
+          if has_values(lines[i], values) and has_values(lines[j], values) {
+            has_values(groups[i].description, values) and has_values(groups[j].description, values)
+          }
+        }
+      }
+    }
+  }
+
+  claim if fails {
+    lines = groups.map(group => Glossary(labels).labelled(group.description))
+    any j in 0..groups.size {
+      any i in 0..j { overlap(lines[i], lines[j]) }
+    }
+  }
+
   glossary = Glossary(labels)
   labelled = groups.map(group => glossary.labelled(group.description))
   is_changed = any at, group in groups { labelled[at] != group.description }
@@ -185,6 +206,7 @@ pub fn labelled_lines(groups: [Group], labels: [Label]) -> List<Text> fails Clas
     fail Clash { first: groups[first].description, second: groups[second].description }
   }
 
+  proof overlaps.shared_values_overlap(labelled)
   labelled.map(description => "{description}")
 }
 

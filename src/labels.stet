@@ -1,5 +1,5 @@
 // Puts labels in place of a description's categories.
-import ./description { Branch, Description, Extent, Term }
+import ./description { Branch, Description, Extent, Term, Value, covers }
 
 // The text to print for a category, on keys of this name. On a nested key, `parents` are all the
 // categories above it, broadest first, as the records have them.
@@ -103,4 +103,27 @@ spec fn Glossary.are_labelled(
 ) -> Bool {
   is_permutation(texts, codes.map(code => @text_for(key, parents, code)))
     and (texts == codes or texts.is_sorted())
+}
+
+// A record's value, as a reader who only knows the labels would give it.
+spec fn Glossary.reads_as(self, key: Str, value: Value, read_value: Value) -> Bool {
+  match value {
+    :number(_) => read_value == value
+    :category(code) => read_value is :category(text) and text == @text_for(key, [], code)
+    :path(codes) => read_value is :path(texts)
+      and texts.size == codes.size
+      and every at, code in codes { texts[at] == @text_for(key, codes[..at], code) }
+  }
+}
+
+// A record that fits a description also fits its line, once its own categories are labelled.
+pub proof fn what_fits_a_term_fits_its_labels(
+  glossary: Glossary,
+  term: Term,
+  extent: Extent,
+  value: Value,
+  read_value: Value,
+) {
+  require glossary.is_labelled(extent, term), glossary.reads_as(term.key, value, read_value)
+  claim if covers(term.extent, value) { covers(extent, read_value) }
 }

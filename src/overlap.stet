@@ -1,8 +1,19 @@
 // Finds two descriptions that one record could fit. A split never makes those, but labels can.
-import ./description { Description, Extent }
+import ./description { Description, Extent, Value, covers }
 
 // Returns the earliest description that overlaps another, and the earliest that it overlaps.
 pub fn first_overlap(descriptions: [Description]) -> (Size, Size)? {
+  require every description in descriptions { description.terms.size == descriptions[0].terms.size }
+  claim if result is some((first, second)) {
+    first < second < descriptions.size and overlap(descriptions[first], descriptions[second])
+  }
+
+  claim if result is none {
+    every second in 0..descriptions.size {
+      every first in 0..second { not overlap(descriptions[first], descriptions[second]) }
+    }
+  }
+
   if descriptions.is_empty() { return none }
   search(descriptions, 0, descriptions.size, List.filled_by(descriptions.size, at => Size(at)))
 }
@@ -18,13 +29,32 @@ fn search(
   candidates: [Size],
 ) -> (Size, Size)? {
   require start < end <= descriptions.size
-
-  var near = candidates.filter(other => other > start)
-  for at in 0..descriptions[start].terms.size {
-    hull = Hull(descriptions[start..end], at)
-    near.retain(other => hull.meets(descriptions[other].terms[at].extent))
+  proved require every description in descriptions {
+    description.terms.size == descriptions[0].terms.size
   }
 
+  decreases end - start
+  claim terminates
+  claim if result is some((first, second)) {
+    first < second
+      and candidates.has(second)
+      and second < descriptions.size
+      and overlap(descriptions[first], descriptions[second])
+  }
+
+  claim if result is none {
+    every first in start..end {
+      every second in candidates {
+        if first < second < descriptions.size {
+          not overlap(descriptions[first], descriptions[second])
+        }
+      }
+    }
+  }
+
+  run = descriptions[start..end]
+  hulls = List.filled_by(run[0].terms.size, at => Hull(run, at))
+  near = candidates.filter(other => other > start and meets_all(hulls, descriptions[other]))
   nearest = try near.first()
   if end - start == 1 { return (start, nearest) }
 
@@ -32,11 +62,21 @@ fn search(
   search(descriptions, start, middle, near) else search(descriptions, middle, end, near)
 }
 
+fn meets_all(hulls: [Hull], description: Description) -> Bool {
+  every at, hull in hulls { hull.meets(description.terms[at].extent) }
+}
+
 // Surrounds several extents of one key, and is exact for just one. `levels` has their categories
 // at each level that they all speak of.
 type Hull { low: Int, high: Int, levels: List<Set<Text>> }
 
 fn Hull.new(descriptions: [Description], term_at: Size) -> Hull {
+  claim every description in descriptions {
+    term_at < description.terms.size and result.surrounds(description.terms[term_at].extent)
+  }
+
+  claim if descriptions.size == 1 { result.is_just(descriptions[0].terms[term_at].extent) }
+
   first = descriptions[0].terms[term_at].extent
   var hull = Hull {
     low: low_of(first),
@@ -49,6 +89,13 @@ fn Hull.new(descriptions: [Description], term_at: Size) -> Hull {
 }
 
 fn Hull.widen(edit self, extent: Extent) {
+  claim @surrounds(extent)
+  claim every other: Extent {
+    if (old self).surrounds(other) { @surrounds(other) }
+  }
+
+  claim if (old self).is_just(extent) { @is_just(extent) }
+
   @low = min(@low, low_of(extent))
   @high = max(@high, high_of(extent))
   @levels.truncate(depth_of(extent))
@@ -56,6 +103,14 @@ fn Hull.widen(edit self, extent: Extent) {
 }
 
 fn Hull.meets(self, extent: Extent) -> Bool {
+  claim every other: Extent {
+    if @surrounds(other) and meet(other, extent) { result }
+  }
+
+  claim every other: Extent {
+    if @is_just(other) and result { meet(other, extent) }
+  }
+
   @low <= high_of(extent)
     and low_of(extent) <= @high
     and every level in 0..min(@levels.size, depth_of(extent)) {
@@ -88,4 +143,63 @@ fn categories_at(level: Size, extent: Extent) -> [Text] {
     :branch(branch) if level < branch.parents.size => branch.parents[level..level + 1]
     :branch(branch) => branch.categories
   }
+}
+
+// On every key, the two have a number in common, or a category at each level that both speak of.
+pub spec fn overlap(a: Description, b: Description) -> Bool {
+  a.terms.size == b.terms.size
+    and every at, term in a.terms { meet(term.extent, b.terms[at].extent) }
+}
+
+spec fn meet(a: Extent, b: Extent) -> Bool {
+  low_of(a) <= high_of(b)
+    and low_of(b) <= high_of(a)
+    and every level in 0..min(depth_of(a), depth_of(b)) {
+      any category in categories_at(level, a) { categories_at(level, b).has(category) }
+    }
+}
+
+spec fn Hull.surrounds(self, extent: Extent) -> Bool {
+  @low <= low_of(extent)
+    and high_of(extent) <= @high
+    and @levels.size <= depth_of(extent)
+    and every at, level in @levels {
+      every category in categories_at(at, extent) { level.has(category) }
+    }
+}
+
+// It has nothing that the extent doesn't.
+spec fn Hull.is_just(self, extent: Extent) -> Bool {
+  @low == low_of(extent)
+    and @high == high_of(extent)
+    and @levels.size == depth_of(extent)
+    and every at, level in @levels {
+      every category: Text {
+        if level.has(category) { categories_at(at, extent).has(category) }
+      }
+    }
+}
+
+pub spec fn has_values(description: Description, values: [Value]) -> Bool {
+  description.terms.size == values.size
+    and every at, term in description.terms { covers(term.extent, values[at]) }
+}
+
+pub proof fn shared_values_overlap(descriptions: [Description]) {
+  claim every a in descriptions {
+    every b in descriptions {
+      every values: List<Value> {
+        if has_values(a, values) and has_values(b, values) { overlap(a, b) }
+      }
+    }
+  } by {
+    prove every at, value in values { meet(a.terms[at].extent, b.terms[at].extent) } by {
+      a_shared_value_meets(a.terms[at].extent, b.terms[at].extent, value)
+    }
+  }
+}
+
+proof fn a_shared_value_meets(a: Extent, b: Extent, value: Value) {
+  require covers(a, value), covers(b, value)
+  claim meet(a, b)
 }
