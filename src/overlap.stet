@@ -192,14 +192,5 @@ pub proof fn shared_values_overlap(descriptions: [Description]) {
         if has_values(a, values) and has_values(b, values) { overlap(a, b) }
       }
     }
-  } by {
-    prove every at, value in values { meet(a.terms[at].extent, b.terms[at].extent) } by {
-      a_shared_value_meets(a.terms[at].extent, b.terms[at].extent, value)
-    }
   }
-}
-
-proof fn a_shared_value_meets(a: Extent, b: Extent, value: Value) {
-  require covers(a, value), covers(b, value)
-  claim meet(a, b)
 }

@@ -177,6 +177,7 @@ fn try_keys(
 
   var obstacles = List.filled(columns.size, Obstacle.one_value)
   for at, key in keys {
+    // Without this the proof needs a long search, which an importer has no saved copy of.
     invariant every tried in keys[..at] {
       is_true(obstacles[tried], columns[tried], cell.members, minimums)
         and if obstacles[tried] is :gave_up {
