@@ -44,3 +44,4 @@
 - In a line, categories joined by "or" are ordered by their printed text, before any quoting. A label is quoted as a category with that text would be on that key.
 - Categories may share a text so long as no record could fit two lines: they may be in one group, or in groups that another key or level tells apart. In one group, the text is printed for each, as in `office North or North`.
 - Whether a record could fit two lines goes by the lines alone, so it needn't be one of the records that were split. If several pairs of lines clash, the failure names the earliest group that's in one, and the earliest that it clashes with.
+- `labelled_lines` panics if its groups have different numbers of terms, since they can't be those of one split.

@@ -162,10 +162,6 @@ pub Clash is Shown {
 //
 // Categories may share a text, but it fails if a record could then fit two of the lines.
 pub fn labelled_lines(groups: [Group], labels: [Label]) -> List<Text> fails Clash {
-  require every group in groups {
-    group.description.terms.size == groups[0].description.terms.size
-  }
-
   claim if labels.is_empty() { succeeds }
   claim if succeeds { result.size == groups.size }
   claim if succeeds and labels.is_empty() {
@@ -201,6 +197,12 @@ pub fn labelled_lines(groups: [Group], labels: [Label]) -> List<Text> fails Clas
 
   glossary = Glossary(labels)
   labelled = groups.map(group => glossary.labelled(group.description))
+
+  // As a `require`, this would get every caller a warning about a slow guard.
+  if labelled.any(line => line.terms.size != labelled[0].terms.size) {
+    panic("the groups aren't those of one split")
+  }
+
   is_changed = any at, group in groups { labelled[at] != group.description }
   if is_changed and first_overlap(labelled) is some((first, second)) {
     fail Clash { first: groups[first].description, second: groups[second].description }

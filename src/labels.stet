@@ -63,6 +63,12 @@ fn Glossary.texts_for(self, key: Str, parents: [Text], categories: [Text]) -> Li
 }
 
 fn Glossary.text_for(self, key: Str, parents: [Text], category: Str) -> Text {
+  claim every labels: List<Label> {
+    if @is_of(labels) {
+      result == (last_label(labels, key, parents, category) else category)
+    }
+  }
+
   @texts.get((key, copy parents, category)) else category
 }
 

@@ -3,6 +3,8 @@ import mondrian {
   Clash, Description, Group, Key, Label, Term, banded, categorical, fits, labelled_lines, nested,
   ordered, split,
 }
+import sim
+import tasks
 
 data Person { office: Text, country: Text = "", team: Text = "", age: Int = 0 }
 
@@ -196,4 +198,10 @@ test "a line that stops at a country clashes with one for an office there" {
   staff = two_at_each([("GB", "York"), ("GB", "York"), ("FR", "Lyon"), ("UK", "Bath")])
   expect clash_of(split(staff, [by_place()], min_size: 4), [label("place", "GB", "UK")])
     == ("place GB > York", "place FR or UK")
+}
+
+test "groups with different numbers of terms can't be from one split" {
+  groups = three_offices() + split(staff_in(["LDS"]), [], min_size: 1)
+  sim.allow_panics(1)
+  expect tasks.isolated(() => clash_of(groups, [])) fails tasks.StopReport { reason: :panic, .. }
 }
