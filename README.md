@@ -66,7 +66,47 @@ age 50 and over, place France > Lyon
 age 30 to 39, place UK > Bath or York
 ```
 
-demo/main.stet is a fuller example of all four kinds. Run it with `stet run demo/main.stet`.
+## Labels
+If your records hold codes, `labelled_lines` prints a line for each group with labels in their place. The groups and their descriptions keep the codes.
+
+```stet
+import you/mondrian { Label }
+
+data Person { country: Text, office: Text }
+
+fn country(person: Person) -> Text { person.country }
+fn office(person: Person) -> Text { person.office }
+
+fn main() {
+  staff = [
+    Person { country: "US", office: "CA" },
+    Person { country: "US", office: "NY" },
+    Person { country: "CA", office: "ON" },
+    Person { country: "CA", office: "ON" },
+  ]
+
+  labels = [
+    Label { key: "place", category: "US", text: "America" },
+    Label { key: "place", category: "CA", text: "Canada" },
+    Label { key: "place", parents: ["US"], category: "CA", text: "California" },
+  ]
+
+  groups = mondrian.split(staff, [mondrian.nested("place", [country, office])], min_size: 2)
+  for at, line in mondrian.labelled_lines(groups, labels) {
+    Console.print("{line} (was {groups[at].description})")
+  }
+}
+```
+```text
+place Canada > ON (was place CA > ON)
+place America > California or NY (was place US > CA or NY)
+```
+
+A label is for one category on keys of one name, and both are matched exactly. On a nested key, `parents` are the codes of all the categories above it, broadest first. A category with no label is printed as it is, a label that matches nothing is ignored, and if a category is labelled twice, the later label counts. Labels are ordered and quoted just as categories with their text would be. Keys' names, ranges and bands don't change.
+
+**Labels that would let a record fit two lines are refused.** If the offices LDS and YRK are in different groups and both are labelled North, both lines could read `office North`. The same can happen if a label is another category's unlabelled code. The call then fails with a `Clash`, whose `first` and `second` are the two groups' descriptions. Categories can share a text if they're in one group, or if another key or level tells their groups apart.
+
+demo/main.stet is a fuller example of all four kinds of key. Run it with `stet run demo/main.stet`.
 
 ## The calls
 | Call | What it does |
@@ -77,6 +117,7 @@ demo/main.stet is a fuller example of all four kinds. Run it with `stet run demo
 | `nested(name, levels)` | Makes a key from one or more named functions that return a Text, broadest first. A record's path is its categories at all the levels, so York in the UK isn't York in Canada. |
 | `split(records, keys, min_size, variety, search_limit)` | Returns the groups. The last two are optional. If the records as a whole fall short, it fails with `:too_few_records` or `:too_few_answers`. |
 | `fits(record, keys, description)` | Says whether a record fits a description. Each term is checked with the key of exactly the same name. |
+| `labelled_lines(groups, labels)` | Returns a line of text for each of the groups of one split, in their order. It fails with a `Clash` if a record could fit two of the lines. |
 
 A group has its `members`, as positions in your list, and a `description`, with an extent for each key:
 
@@ -108,7 +149,7 @@ An ordered key is cut as near its median as the minimums allow. Categories are d
 
 A banded key is cut like an ordered one, but only between bands. A nested key is cut like a categorical one, at the broadest level at which the group's members differ. If that level can't be divided, no deeper one is tried.
 
-A million records with three keys took 3 seconds, and 20 when each had a category of its own. With two banded keys and a nested one they took 4 seconds, and 8 when nearly each had a path of its own.
+A million records with three keys took 3 seconds, and 20 when each had a category of its own. With two banded keys and a nested one they took 4 seconds, and 8 when nearly each had a path of its own. Labelling the groups of a million records took 1 to 4 seconds, and 14 when each was a group of its own.
 
 ## Before you publish
 - Publish descriptions and totals. Keep `members` and `reasons` to yourself, since a reason can hint at the answers.
@@ -134,6 +175,11 @@ Whenever `fits` answers:
 - It says yes exactly when each term has the record's value for the key that it's paired with. For the keys that made a description, in their own order, that's what "fits" means above.
 - If the keys have different names, no other order of them gets the opposite answer.
 
+`labelled_lines` can only read the groups, so it changes no group, description or reason, nor what `fits` says. Unless it panics:
+- With no labels, it gives no `Clash`, and each line is exactly the group's printed description.
+- Whenever it returns, there's a line for each group, in order. It's the description printed with each category's last label, if it has one, and the same names, ranges and bands.
+- A record that fits a description also fits its line, once its own categories are labelled. No values fit two lines, unless they fit both of those groups' descriptions too. As above, this is about the lines' extents as data.
+
 **Where the proofs stop:**
 - They suppose that your key and answer functions return, that memory lasts, and that Stet's standard library is right. They don't say how long a call takes.
 - They're checked for records of type Int, with any key functions, and for the records of the demo and the scripts in test/. The package only passes a record to your functions, and never looks inside one.
@@ -146,6 +192,7 @@ Whenever `fits` answers:
 - That the search stops at `search_limit`, and that with more than 14 categories it doesn't give up before then.
 - That a large variety doesn't take much more time or memory than a small one, up to a variety of 20,000.
 - That a description's categories and levels can be read back from its printed text, so that different groups are printed differently.
+- That labels are only refused if some record could fit two lines, which two groups a `Clash` names, and the order of the labels in a line. Tests compare these with a plain version that tries every record. That `labelled_lines` doesn't panic on the groups of one split is only tested too.
 - That the order of the records doesn't matter, that descriptions are as narrow as their keys allow and cover whole bands, the numbers in a refusal, and the rest of the printed text.
 
-`stet add` reports four calls of `panic`, some guards and a loop that may not end, since it doesn't read the claims, which rule them all out for `split`. One panic is a second count of each cut's sides, kept as a safeguard, and one is for measuring an extent of the wrong kind. The other two are for `fits` with the wrong keys. One of the guards makes `nested` panic if it's given no levels. Your program's first `stet prove` repeats much of the package's proof, which took 45 seconds on four cores.
+`stet add` reports five calls of `panic`, some guards and a loop that may not end, since it doesn't read the claims, which rule them all out for `split`. One panic is a second count of each cut's sides, kept as a safeguard, and one is for measuring an extent of the wrong kind. Two are for `fits` with the wrong keys, and the last is for `labelled_lines` with groups that have different numbers of terms. One of the guards makes `nested` panic if it's given no levels. Your program's first `stet prove` repeats much of the package's proof, which took 45 seconds on four cores.

@@ -30,3 +30,6 @@ stet prove --fresh --time-limit none
 # Only what depends on the records and the keys has to be proved again.
 run_example 2
 stet prove --time-limit none
+
+run_example 3
+stet prove --time-limit none
