@@ -1,7 +1,8 @@
 #!/bin/sh
 # Runs README.md's examples in a new project. A program that imports the package proves its
 # `proved require` lines again, without our saved proofs, so a proof that only just passes here
-# could fail there.
+# could fail there. It takes over a minute, so the gate doesn't run it. Run it from the project's
+# top before you finish a change.
 set -eu
 
 package=$PWD
