@@ -159,29 +159,36 @@ A million records with three keys took 3 seconds, and 20 when each had a categor
 - The minimums hold for one breakdown. Two breakdowns of the same people can be compared to single somebody out.
 
 ## What's proved
-All of this goes for all four kinds of key. `split` always ends, and never panics. It refuses a request exactly when the records as a whole fall short of the minimums. Otherwise it returns groups, and:
+All of this goes for all four kinds of key. Given minimums of at least 1, `split` always ends, and never panics. It refuses a request exactly when the records as a whole fall short of the minimums. Otherwise it returns groups, and:
 - Every group meets the minimums.
 - Every record is in exactly one group, and fits that group's description.
-- No record fits two descriptions, even a record that wasn't among those that were split. This is about their extents as data. Printing them is only tested.
+- No record fits two descriptions, even a record that wasn't among those that were split.
 - Records that are equal on all the keys are in the same group.
 - Every group has a reason for each key. `:one_value`, `:one_band`, `:too_small` and `:too_alike` mean just what the table says, of every cut that the key allows. So a group can't be split any further, unless a reason is `:gave_up`.
 - With the default `search_limit` or a higher one, `:gave_up` is only given for a key on which the group has more than 14 categories. On a nested key, those are at the level that's being cut.
 - Changing records' numbers within their bands changes no group, description or reason, if no other key's values and no answers change with them.
 
-It's also proved that a group's keys are ranked widest first, with ties in your order, and that the cut that's found for an ordered or a banded key is the most even of the acceptable ones. A cut on a nested key never divides a country's offices while their group spans two countries, and likewise at every level. src/cut.stet defines a cut and a true reason.
+Three more rules are proved of the steps that rank the keys and find a cut. That `split` gives those steps the right input, and follows their answers, is only tested.
+- A group's keys are ranked widest first, with ties in your order.
+- On an ordered or a banded key, the cut is the most even of the acceptable ones.
+- A cut on a nested key never divides a country's offices while their group spans two countries, and likewise at every level.
+
+src/cut.stet defines a cut and a true reason.
 
 Whenever `fits` answers:
 - There are as many keys as terms, and each term is paired with a key of its name and kind.
-- It says yes exactly when each term has the record's value for the key that it's paired with. For the keys that made a description, in their own order, that's what "fits" means above.
+- It says yes exactly when the record's value for each key is within that key's term. So with the keys that you gave `split`, in the same order, the rules above hold of its answers.
 - If the keys have different names, no other order of them gets the opposite answer.
 
 `labelled_lines` can only read the groups, so it changes no group, description or reason, nor what `fits` says. Unless it panics:
 - With no labels, it gives no `Clash`, and each line is exactly the group's printed description.
 - Whenever it returns, there's a line for each group, in order. It's the description printed with each category's last label, if it has one, and the same names, ranges and bands.
-- A record that fits a description also fits its line, once its own categories are labelled. No values fit two lines, unless they fit both of those groups' descriptions too. As above, this is about the lines' extents as data.
+- A record that fits a description also fits its line, once its own categories are labelled.
+- If it returns, the labels have made no two lines overlap whose descriptions didn't.
 
 **Where the proofs stop:**
-- They suppose that your key and answer functions return, that memory lasts, and that Stet's standard library is right. They don't say how long a call takes.
+- What "fits" a description or a line goes by its ranges and categories as data. Printing them is only tested, and two that differ only in characters that you can't see, or in the kind of space, can look the same.
+- The proofs suppose that your key and answer functions return, that memory lasts, and that Stet's standard library is right. They don't say how long a call takes, and REVIEWS.md has labels that take minutes.
 - They're checked for records of type Int, with any key functions, and for the records of the demo and the scripts in test/. The package only passes a record to your functions, and never looks inside one.
 - The claims use the package's own code for making a key and reading its value, and for saying whether an extent has it. Those few lines are only tested.
 
@@ -190,7 +197,7 @@ Whenever `fits` answers:
 - That the first key in the ranking that can be cut is the one that's cut, which division of categories is taken, how ties between cuts are broken, and the order of groups and members. Tests compare these with a plain version, on up to 14 categories.
 - That a division is within a sixth of the most even one, on up to 21 categories. With variety, there's no such promise, and 120 records can be divided into 89 and 31 where 60 and 60 would do.
 - That the search stops at `search_limit`, and that with more than 14 categories it doesn't give up before then.
-- That a large variety doesn't take much more time or memory than a small one, up to a variety of 20,000.
+- That a large variety doesn't take much more time or memory than a small one, up to a variety of 20,000 and about 100,000 records. On 200,000 records, one has taken 20 times as long.
 - That a description's categories and levels can be read back from its printed text, so that different groups are printed differently.
 - That labels are only refused if some record could fit two lines, which two groups a `Clash` names, and the order of the labels in a line. Tests compare these with a plain version that tries every record. That `labelled_lines` doesn't panic on the groups of one split is only tested too.
 - That the order of the records doesn't matter, that descriptions are as narrow as their keys allow and cover whole bands, the numbers in a refusal, and the rest of the printed text.
