@@ -31,3 +31,32 @@ I found no group that's too small, no lost record and no wrong answer from `fits
 - **With variety, is an uneven division near enough to the middle?** I saw 172 records in six categories divided into 120 and 52, where 86 and 86 would do. README.md allows that, but SPEC.md says "near its middle".
 - **Is it enough to warn of what a row gives away?** Nine people of 24 who said yes, and one of 60 who said no, pass a variety of 2. Their row, `age 24 to 60`, shows the oldest one's age. README.md warns of both.
 - **Should `labelled_lines` notice groups that aren't from one split?** Given one group twice and no labels, it returns the same line twice. It only checks the number of terms.
+
+## 2027-01-08, of 6aa1a36
+A second look at the same code, where the review above didn't look. Its three bugs are still open.
+
+**What I tried,** all through the package's public calls:
+- What a caller does with the groups: sorting them before labelling, finding each record's group with `fits`, and saving descriptions.
+- Proofs in nine importers, with keys chosen at run time, key functions that hold a map, recurse or may panic, records with floats or borrowed text, two types of record, and `must not panic`. They all pass, as do `stet prove deps` and the package's own release.
+- 6,000 requests with 15 to 54 categories, many ties and a division known to exist, at four search limits. None was called impossible, and shuffling the records changed no description, size or reason.
+- Times for 48 mixes of categories and variety, for 100 keys, and for raised search limits. A variety of 20,000 and the ends of an Int, as JavaScript and as Wasm.
+
+I found no wrong answer, lost record or panic. Both bugs are about time, and were timed in a release.
+
+### Bugs
+**1. `labelled_lines` takes over a minute if the groups have been sorted first.**
+- Input: a million people, each with an age from 18 to 67, a pay under 100,000, one of 40 offices and hours under 2,000, all drawn evenly at random. The keys are an ordered age, an ordered pay and a categorical office, and the minimum size is 5. Sort the 153,449 groups by their members' mean hours, as a league table would, and label each office `O{i}` as `Office {i}`. Unlike in the first bug above, no label is shared and there's no outlier.
+- Right answer: the lines, in about the 0.3 seconds that the same groups and labels take unsorted. They're still the groups of one split. README.md gives 1 to 4 seconds for a million records, and nothing says to leave the groups in the order that `split` gave.
+- What it did: it gave the right lines after **76 seconds**. Half a million people took 24 seconds, or 14 with just one label, and a quarter of a million took 5.5. Sorting by first member is as bad, but sorting by size or by printed description took under 2 seconds.
+
+**2. Finding each record's group with `fits` takes minutes if a key has very many categories.** It takes groups with thousands of categories each, so fewer users will meet it.
+- Input: a million records, each with one of a million postcodes (`P000000` and up), drawn evenly at random. The one key is the categorical postcode, and the minimum size is 10,000, which gives 64 groups of about 9,900 postcodes. For each record, call `fits` on the descriptions until one says yes, which is the only way that the package offers to place a new record.
+- Right answer: within seconds. The split takes 7, and the same loop over 64 groups on an ordered key takes 0.12. README.md gives times for splitting a million categories, and doesn't warn that `fits` slows with them.
+- What it did: it placed every record after **269 seconds**. A quarter of a million records, in 16 groups, took 27.
+
+### For the owner to decide
+- **Should README.md warn that the minimum counts records, and not people?** Three people in Bath and five in York, with a minimum size of 5, are one group. If the same file is loaded twice, or each person has a row for each of two questions, Bath's three get a row of their own. The package can't know, and "Before you publish" doesn't mention it.
+- **Should a skipped question count towards variety?** Three "yes" and one empty answer pass a variety of 2, and so do three "no" and one "No". So a row is shown in which everybody who answered said the same. NOTES.md says that answers are compared exactly, but README.md doesn't.
+- **Should "or" be quoted in capitals too?** With two people in `DAY OR NIGHT`, one in `DAY` and one in `NIGHT`, the rows are `shift DAY OR NIGHT` and `shift DAY or NIGHT`. `day (or night)` isn't quoted either, though NOTES.md says that a category with the word "or" is.
+- **Should a description be savable as JSON?** The ticket says that your other systems need the codes in the descriptions. An importer's `is Json` record that holds a `Description` doesn't compile, so each caller has to copy it into types of its own. Labels can be saved.
+- **Should README.md say what raising `search_limit` costs?** On 1,500 records in about 500 categories, with 200 answers and a variety of 180, the default took 2 MB and 0.02 seconds. Ten million took 1.8 GB and 17 seconds, and one group still gave up.
