@@ -74,6 +74,11 @@ test "only a category that could be misread is put in quotes" {
   expect "{Extent.one_of(["a\nb\u{80}\u{2028}\u{202e}"])}" == `"a\nb\u0080\u2028\u202e"`
 }
 
+// A person can't tell one kind of blank from another.
+fn as_seen(text: Str) -> Text {
+  text.chars.map(char => if char.is_space() { " " } else { "{char}" }).join("")
+}
+
 // Takes a category off the front of a line as a person would. It's either in quotes, or runs to the
 // next separator. Without quotes, nobody can see blanks at its ends, or that it's empty.
 fn read_category(edit line: Text, separators: [Str] = [" or ", ", "]) -> Text? {
@@ -87,7 +92,9 @@ fn read_category(edit line: Text, separators: [Str] = [" or ", ", "]) -> Text? {
     return none
   }
 
-  end = try separators.map(separator => line.cut_text(separator).0.size).min()
+  seen = as_seen(line)
+  length = try separators.map(separator => seen.cut_text(separator).0.char_count()).min()
+  end = line.char_list()[..length].sum(char => char.utf8_size())
   category = "{unicode.trim(line[..end])}"
   line = "{line[end..]}"
   if category.is_empty() { none } else { category }
@@ -152,7 +159,7 @@ test "a branch can be read back from its text" (parents: List<Text>, first: Text
 }
 
 test "a branch can be read back even if it's made of the words that join it" {
-  pieces = ["", "a", " ", "or", " or ", ">", " > ", ", ", `"`]
+  pieces = ["", "a", " ", "or", " or ", ">", " > ", ", ", `"`, "\u{a0}"]
   odd = "{each(pieces)}{each(pieces)}{each(pieces)}"
   check_branch([odd, odd], [odd, "b", odd])
 }

@@ -1,0 +1,45 @@
+// Checks which categories and labels are quoted in a report's rows, from outside the package.
+import mondrian { Group, Label, categorical, labelled_lines, nested, split }
+
+fn itself(category: Text) -> Text { category }
+
+// Each record is just its category.
+fn groups_by(key: Str, categories: List<Text>, min_size: Int) -> List<Group> {
+  split(categories, [categorical(key, itself)], min_size)
+}
+
+fn rows(groups: [Group]) -> List<Text> { groups.map(group => "{group.description}") }
+
+test "any kind of blank sets off the word or, in a category or a label" {
+  blanks = [" ", "\u{a0}", "\u{2009}", "\u{202f}", "\u{3000}"]
+  pasted = "day{each(blanks)}or{each(blanks)}night"
+  expected = ["shift \"{pasted}\"", "shift day or night"]
+  expect rows(groups_by("shift", ["day", "night", pasted, pasted], min_size: 2)) == expected
+
+  coded = groups_by("shift", ["day", "night", "DN", "DN"], min_size: 2)
+  expect labelled_lines(coded, [Label { key: "shift", category: "DN", text: pasted }]) == expected
+}
+
+test "the word or is quoted at either end of a category" {
+  shift = each("or\u{a0}night", "day\u{a0}or")
+  expect rows(groups_by("shift", [shift], min_size: 1)) == ["shift \"{shift}\""]
+}
+
+test "or is only quoted in lower case, with a blank or an end on each side" {
+  shift = each("night\u{a0}shift", "floor\u{a0}order", "DAY OR NIGHT", "day (or night)")
+  expect rows(groups_by("shift", [shift], min_size: 1)) == ["shift {shift}"]
+}
+
+data Place { country: Text, office: Text }
+
+fn country(place: Place) -> Text { place.country }
+fn office(place: Place) -> Text { place.office }
+
+fn group_at(take place: Place) -> List<Group> {
+  split([place], [nested("place", [country, office])], min_size: 1)
+}
+
+test "the word or is quoted at every level of a nested key" {
+  expect rows(group_at(Place { country: "UK\u{a0}or\u{a0}IE", office: "HQ\u{2009}or" }))
+    == ["place \"UK\u{a0}or\u{a0}IE\" > \"HQ\u{2009}or\""]
+}
