@@ -31,6 +31,7 @@
 - The order of the records affects only the positions in `members`.
 - Categories and answers are compared exactly, so "York" and "york" differ. An empty text is a value like any other.
 - A category is printed in quotes, with JSON's escapes, if it's empty, has a blank at either end, or contains the word "or", a comma, a double quote, or a control character, which includes any that breaks or reverses a line. On a nested key alone, so is one that contains `>`. Keys' names are printed as they are.
+- A blank is any of Unicode's white space, such as a no-break space. "or" only counts as the word in lower case, with a blank or the category's end on each side. A blank is printed as it is, unless it's a control character.
 - Ranges are as narrow as the members allow, in whole bands on a banded key, so a new record may fit no description.
 - `fits` calls no key's function until every term is paired. It then calls them in the order of the terms, and stops at the first that the record fails. For a nested key, it calls every level's function.
 - A banded key is cut only between bands, and otherwise like an ordered key. Its span is the number of steps from a group's lowest band to its highest, counting empty bands. The starts' order and repeats don't matter, and with none there's one band.

@@ -55,7 +55,7 @@ pub Extent is Shown {
 fn printed(category: Str, is_nested: Bool = false) -> Text {
   is_plain = not category.is_empty()
     and unicode.trim(category) == category
-    and not category.words().has("or")
+    and not unicode.words(category).has("or")
     and not category.chars.any(char => char is ',' | '"' or char.is_unsafe_to_print())
     and not (is_nested and category.has('>'))
   if is_plain { return category }
