@@ -1,5 +1,5 @@
 // Checks which categories and labels are quoted in a report's rows, from outside the package.
-import mondrian { Group, Label, categorical, labelled_lines, nested, split }
+import mondrian { Group, Label, categorical, fits, labelled_lines, nested, split }
 
 fn itself(category: Text) -> Text { category }
 
@@ -42,4 +42,31 @@ fn group_at(take place: Place) -> List<Group> {
 test "the word or is quoted at every level of a nested key" {
   expect rows(group_at(Place { country: "UK\u{a0}or\u{a0}IE", office: "HQ\u{2009}or" }))
     == ["place \"UK\u{a0}or\u{a0}IE\" > \"HQ\u{2009}or\""]
+}
+
+test "an invisible character is shown, and still makes a different category" {
+  (office, row) = each(
+    ("York\u{200b}", `office "York\u200b"`),
+    ("\u{feff}York", `office "\ufeffYork"`),
+    ("\u{200b}", `office "\u200b"`),
+  )
+
+  groups = groups_by("office", ["York", "York", office, office], min_size: 2)
+  expect rows(groups) == ["office York", row]
+
+  keys = [categorical("office", itself)]
+  expect groups.map(group => fits("York", keys, group.description)) == [true, false]
+}
+
+test "an invisible character is shown in a label, and at every level of a nested key" {
+  britain = Label { key: "place", category: "UK", text: "Britain\u{2060}" }
+  expect labelled_lines(group_at(Place { country: "UK", office: "HQ" }), [britain])
+    == [`place "Britain\u2060" > HQ`]
+  expect rows(group_at(Place { country: "U\u{feff}K", office: "HQ\u{200b}" }))
+    == [`place "U\ufeffK" > "HQ\u200b"`]
+}
+
+test "other texts that look alike are printed as they are" {
+  office = each("a\u{200c}b", "Z\u{fc}rich", "Zu\u{308}rich")
+  expect rows(groups_by("office", [office], min_size: 1)) == ["office {office}"]
 }
