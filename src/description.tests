@@ -74,6 +74,13 @@ test "only a category that could be misread is put in quotes" {
   expect "{Extent.one_of(["a\nb\u{80}\u{2028}\u{202e}"])}" == `"a\nb\u0080\u2028\u202e"`
 }
 
+const invisibles: List<Text> = ["\u{200b}", "\u{2060}", "\u{feff}"]
+
+// What's on the page, once the characters that leave no mark are taken out.
+fn visible(printed: Str) -> Text {
+  printed.chars.map(char => "{char}").filter(char => not invisibles.has(char)).join("")
+}
+
 // A person can't tell one kind of blank from another.
 fn as_seen(text: Str) -> Text {
   text.chars.map(char => if char.is_space() { " " } else { "{char}" }).join("")
@@ -102,7 +109,7 @@ fn read_category(edit line: Text, separators: [Str] = [" or ", ", "]) -> Text? {
 
 // Reads the categories of each term, where every key is named "in".
 fn read_back(printed: Str) -> List<List<Text>>? {
-  var terms = List<List<Text>>(), line = ", {printed}"
+  var terms = List<List<Text>>(), line = ", {visible(printed)}"
   while not line.is_empty() {
     if line.starts_with(", in ") { terms.push([]) }
     line = "{try (line.strip_prefix(", in ") else line.strip_prefix(" or "))}"
@@ -139,7 +146,7 @@ test "categories can be read back even if they're made of the words that join th
 
 // Reads a branch's categories, level by level.
 fn read_levels(printed: Str) -> List<List<Text>>? {
-  var levels = List<List<Text>>(), line = " > {printed}"
+  var levels = List<List<Text>>(), line = " > {visible(printed)}"
   while not line.is_empty() {
     if line.starts_with(" > ") { levels.push([]) }
     line = "{try (line.strip_prefix(" > ") else line.strip_prefix(" or "))}"
@@ -162,4 +169,13 @@ test "a branch can be read back even if it's made of the words that join it" {
   pieces = ["", "a", " ", "or", " or ", ">", " > ", ", ", `"`, "\u{a0}"]
   odd = "{each(pieces)}{each(pieces)}{each(pieces)}"
   check_branch([odd, odd], [odd, "b", odd])
+}
+
+test "an invisible character can be read back, wherever it is and whatever is around it" (
+  before: Text,
+  after: Text,
+) {
+  hidden = "{before}{each(invisibles)}{after}"
+  check_printing([[hidden, "{before}{after}"], [hidden]])
+  check_branch([hidden], ["{before}{after}", hidden])
 }
