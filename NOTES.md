@@ -18,6 +18,7 @@
 12. The package needs no grants. So a release of `fits` needn't name the key that's at fault.
 13. Labels change no group, description or reason, nor what `fits` says.
 14. With no labels, each line is exactly the group's printed description.
+15. A reader can tell where each printed category starts and ends, whatever kind of blank it has.
 
 ## Other rules
 - A group's shared categories are those that its members have between them, as in "office Bath or York".
@@ -32,6 +33,7 @@
 - Categories and answers are compared exactly, so "York" and "york" differ. An empty text is a value like any other.
 - A category is printed in quotes, with JSON's escapes, if it's empty, has a blank at either end, or contains the word "or", a comma, a double quote, or a control character, which includes any that breaks or reverses a line. On a nested key alone, so is one that contains `>`. Keys' names are printed as they are.
 - A blank is any of Unicode's white space, such as a no-break space. "or" only counts as the word in lower case, with a blank or the category's end on each side. A blank is printed as it is, unless it's a control character.
+- A category that contains U+200B, U+2060 or U+FEFF is quoted too, and those are written as escapes in lower case. They aren't blanks.
 - Ranges are as narrow as the members allow, in whole bands on a banded key, so a new record may fit no description.
 - `fits` calls no key's function until every term is paired. It then calls them in the order of the terms, and stops at the first that the record fails. For a nested key, it calls every level's function.
 - A banded key is cut only between bands, and otherwise like an ordered key. Its span is the number of steps from a group's lowest band to its highest, counting empty bands. The starts' order and repeats don't matter, and with none there's one band.

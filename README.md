@@ -128,7 +128,9 @@ A group has its `members`, as positions in your list, and a `description`, with 
 | Banded | `:bands(low, high)`, which covers whole bands. Both ends are included, and one that's open is none. | `age 30 to 49`, `age under 40`, `age 40 and over` or `age any` |
 | Nested | `:branch(Branch { parents, categories, level_count })`. The members share `parents`, and have `categories` at the next level. A record fits whatever it has at deeper levels. | `place UK > York`, `place UK > Bath or York` or `place France or UK` |
 
-When a description is printed, a category that could be misread is put in quotes, as in `shift "day or night" or weekend`. A group's `reasons` say, for each key, why it wasn't split further. They speak only of the cuts that the key allows:
+When a description is printed, a category that could be misread is put in quotes, as in `shift "day or night" or weekend`, whatever kind of blank is beside its "or". So is one with a zero-width space (U+200B), a word joiner (U+2060) or a byte order mark (U+FEFF), and those three are written as escapes, as in `office "York\u200b"`. **Other texts that only look alike are printed as they are,** so their rows can read the same. That goes for the two Unicode spellings of Zürich, for `New York` with two kinds of space, and for other invisible characters, such as U+200C. To make them one category, tidy them in your key function.
+
+A group's `reasons` say, for each key, why it wasn't split further. They speak only of the cuts that the key allows:
 
 | Obstacle | Meaning |
 |-|-|
@@ -187,7 +189,7 @@ Whenever `fits` answers:
 - If it returns, the labels have made no two lines overlap whose descriptions didn't.
 
 **Where the proofs stop:**
-- What "fits" a description or a line goes by its ranges and categories as data. Printing them is only tested, and two that differ only in characters that you can't see, or in the kind of space, can look the same.
+- What "fits" a description or a line goes by its ranges and categories as data. Printing them is only tested, and two whose categories only look alike can look the same.
 - The proofs suppose that your key and answer functions return, that memory lasts, and that Stet's standard library is right. They don't say how long a call takes, and REVIEWS.md has labels that take minutes.
 - They're checked for records of type Int, with any key functions, and for the records of the demo and the scripts in test/. The package only passes a record to your functions, and never looks inside one.
 - The claims use the package's own code for making a key and reading its value, and for saying whether an extent has it. Those few lines are only tested.
@@ -198,7 +200,7 @@ Whenever `fits` answers:
 - That a division is within a sixth of the most even one, on up to 21 categories. With variety, there's no such promise, and 120 records can be divided into 89 and 31 where 60 and 60 would do.
 - That the search stops at `search_limit`, and that with more than 14 categories it doesn't give up before then.
 - That a large variety doesn't take much more time or memory than a small one, up to a variety of 20,000 and about 100,000 records. On 200,000 records, one has taken 20 times as long.
-- That a description's categories and levels can be read back from its printed text, so that different groups are printed differently.
+- That a description's categories and levels can be read back from its printed text, so that different groups are printed differently. The tests' reader takes any blank for a separator's space, and can't see the three characters that are escaped.
 - That labels are only refused if some record could fit two lines, which two groups a `Clash` names, and the order of the labels in a line. Tests compare these with a plain version that tries every record. That `labelled_lines` doesn't panic on the groups of one split is only tested too.
 - That the order of the records doesn't matter, that descriptions are as narrow as their keys allow and cover whole bands, the numbers in a refusal, and the rest of the printed text.
 

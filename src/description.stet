@@ -51,21 +51,28 @@ pub Extent is Shown {
   }
 }
 
-// A category is put in quotes if a reader couldn't otherwise tell where it starts and ends.
+// A category is put in quotes if a reader couldn't otherwise tell where it starts and ends, or see
+// what's in it.
 fn printed(category: Str, is_nested: Bool = false) -> Text {
   is_plain = not category.is_empty()
     and unicode.trim(category) == category
     and not unicode.words(category).has("or")
-    and not category.chars.any(char => char is ',' | '"' or char.is_unsafe_to_print())
+    and not category.chars.any(char => char is ',' | '"' or needs_escape(char))
     and not (is_nested and category.has('>'))
   if is_plain { return category }
 
-  // JSON's own quoting leaves in some line breaks, and the marks that reverse text.
+  // JSON's own quoting leaves in some line breaks, the marks that reverse text and invisible ones.
   json.quote(category).chars.map(char => escaped(char)).join("")
 }
 
+// The three are a zero-width space, a word joiner and a byte order mark. Other invisible
+// characters, such as U+200C, are part of how some languages are spelled.
+fn needs_escape(char: Char) -> Bool {
+  char.is_unsafe_to_print() or char is '\u{200b}' | '\u{2060}' | '\u{feff}'
+}
+
 fn escaped(char: Char) -> Text {
-  if not char.is_unsafe_to_print() { return "{char}" }
+  if not needs_escape(char) { return "{char}" }
   "{char}".to_utf16().map(unit => `\u` + Int(unit).hex(4)).join("")
 }
 
