@@ -1,7 +1,7 @@
 // Labels about 200,000 groups, which should take seconds even if categories share their labels.
-import mondrian { Group, Label }
+import mondrian { Label }
 import random
-import unix { Process }
+import ./timing { timed_labelling }
 
 data Person { age: Int, pay: Int, office: Int, team: Int }
 
@@ -20,11 +20,6 @@ const team_count = 10
 // This is several times what labelling needs, and far less than comparing every pair would take.
 const most_time = 30s
 
-fn cpu_time() -> Duration {
-  :ok(user, system, _) = Process.resource_usage() else panic("can't measure this process")
-  Duration.from_ms((user + system) / 1000)
-}
-
 fn labels_of(office_name: fn(Int) -> Text) -> List<Label> {
   var labels = List<Label>()
   for number in 0..office_count {
@@ -41,16 +36,6 @@ fn labels_of(office_name: fn(Int) -> Text) -> List<Label> {
   }
 
   labels
-}
-
-// Returns none if the labels are refused.
-fn timed_lines(title: Str, groups: [Group], labels: [Label]) -> List<Text>? {
-  start = cpu_time()
-  lines: List<Text>? = mondrian.labelled_lines(groups, labels) catch _ { none }
-  time = cpu_time() - start
-  Console.print("{title}: {groups.size} groups, {time}")
-  if time > most_time { panic("those labels took too long") }
-  lines
 }
 
 fn main() {
@@ -71,15 +56,18 @@ fn main() {
 
   // Each group then has one office and one team, so teams' names can't clash.
   groups = mondrian.split(staff, keys, min_size: 1)
-  if timed_lines("no labels", groups, []) != groups.map(group => "{group.description}") {
+  descriptions = groups.map(group => "{group.description}")
+  if timed_labelling("no labels", groups, [], most_time) != :lines(descriptions) {
     panic("a line isn't its group's description")
   }
 
-  lines = timed_lines("teams share names", groups, labels_of(number => "Office {number}"))
+  labels = labels_of(number => "Office {number}")
+  :lines(lines) = timed_labelling("teams share names", groups, labels, most_time)
     else panic("their offices tell those teams apart")
   if Set.of(lines).size != groups.size { panic("two lines are alike") }
 
-  if timed_lines("offices share one", groups, labels_of(_ => "Office")) is not none {
+  if timed_labelling("offices share one", groups, labels_of(_ => "Office"), most_time)
+      is :lines(_) {
     panic("a clash was missed")
   }
 }

@@ -160,6 +160,20 @@ test "labels that would let a record fit two lines are refused" {
   expect clash_of(groups, [label("office", "LDS", "BTH")]) == ("office LDS", "office BTH or YRK")
 }
 
+test "lines and refusals follow the order in which the groups are given" {
+  groups = split(staff_in(["A", "A", "B", "B", "C", "C", "D", "D"]), [by_office()], min_size: 2)
+  expect labelled_lines(groups, []) == ["office A", "office C", "office B", "office D"]
+
+  labels = [("A", "North"), ("C", "North"), ("B", "South"), ("D", "South")].map(
+    ((code, text)) => label("office", code, text)
+  )
+
+  expect clash_of(groups, labels) == ("office A", "office C")
+  expect clash_of(groups.reversed(), labels) == ("office D", "office B")
+  expect labelled_lines(groups.reversed(), labels[..1])
+    == ["office D", "office B", "office C", "office North"]
+}
+
 test "a label that's overridden, or that matches nothing, clashes with none" {
   labels = [label("office", "LDS", "York"), label("office", "HUL", "York")] + office_names()
   expect labelled_lines(three_offices(), labels) == ["office Leeds", "office Bath or York"]
