@@ -1,7 +1,8 @@
 // Checks the search against one that compares every pair, on descriptions in no useful order. There
 // are enough of them for it to look for gaps between them.
 import random { Rng }
-import ./description { Branch, Term }
+import ./description { Branch, Extent, Term }
+import ./hull { high_of, low_of }
 
 type DescriptionCount = Int where 0 <= it <= 150
 
