@@ -19,6 +19,7 @@
 13. Labels change no group, description or reason, nor what `fits` says.
 14. With no labels, each line is exactly the group's printed description.
 15. A reader can tell where each printed category starts and ends, whatever kind of blank it has.
+16. The order of the groups never changes a group's line, or whether my labels are refused.
 
 ## Other rules
 - A group's shared categories are those that its members have between them, as in "office Bath or York".
@@ -46,5 +47,5 @@
 - A label that matches nothing is ignored, and of two for one category, the later counts. A label's text is never labelled in its turn. Keys' names, ranges and bands have no labels.
 - In a line, categories joined by "or" are ordered by their printed text, before any quoting. A label is quoted as a category with that text would be on that key.
 - Categories may share a text so long as no record could fit two lines: they may be in one group, or in groups that another key or level tells apart. In one group, the text is printed for each, as in `office North or North`.
-- Whether a record could fit two lines goes by the lines alone, so it needn't be one of the records that were split. If several pairs of lines clash, the failure names the earliest group that's in one, and the earliest that it clashes with.
+- Whether a record could fit two lines goes by the lines alone, so it needn't be one of the records that were split. If several pairs of lines clash, the failure names the earliest group that's in one, and the earliest that it clashes with, in the order in which the groups were given.
 - `labelled_lines` panics if its groups have different numbers of terms, since they can't be those of one split.

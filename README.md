@@ -151,7 +151,11 @@ An ordered key is cut as near its median as the minimums allow. Categories are d
 
 A banded key is cut like an ordered one, but only between bands. A nested key is cut like a categorical one, at the broadest level at which the group's members differ. If that level can't be divided, no deeper one is tried.
 
-A million records with three keys took 3 seconds, and 20 when each had a category of its own. With two banded keys and a nested one they took 4 seconds, and 8 when nearly each had a path of its own. Labelling the groups of a million records took 1 to 4 seconds, and 14 when each was a group of its own.
+A million records with three keys took 3 seconds, and 20 when each had a category of its own. With two banded keys and a nested one they took 4 seconds, and 8 when nearly each had a path of its own.
+
+Labelling the 153,000 groups of a million records took half a second, and under 2 when they were sorted or shuffled first. A million groups took 3 seconds, and 8 when they were shuffled. It doesn't matter how a key's numbers are spread.
+
+**Labelling can still be slow if shared labels hide most of the cuts,** and the groups are only told apart by many other keys together, with wide ranges or long lists on each. The time can then go as the square of the number of groups. With one label for all of a key's 50,000 codes, and eight more keys that each listed about 15 categories, 33,000 groups took 30 seconds, against 5 with a label for each code.
 
 ## Before you publish
 - Publish descriptions and totals. Keep `members` and `reasons` to yourself, since a reason can hint at the answers.
@@ -190,7 +194,7 @@ Whenever `fits` answers:
 
 **Where the proofs stop:**
 - What "fits" a description or a line goes by its ranges and categories as data. Printing them is only tested, and two whose categories only look alike can look the same.
-- The proofs suppose that your key and answer functions return, that memory lasts, and that Stet's standard library is right. They don't say how long a call takes, and REVIEWS.md has labels that take minutes.
+- The proofs suppose that your key and answer functions return, that memory lasts, and that Stet's standard library is right. They don't say how long a call takes.
 - They're checked for records of type Int, with any key functions, and for the records of the demo and the scripts in test/. The package only passes a record to your functions, and never looks inside one.
 - The claims use the package's own code for making a key and reading its value, and for saying whether an extent has it. Those few lines are only tested.
 
@@ -200,6 +204,7 @@ Whenever `fits` answers:
 - That a division is within a sixth of the most even one, on up to 21 categories. With variety, there's no such promise, and 120 records can be divided into 89 and 31 where 60 and 60 would do.
 - That the search stops at `search_limit`, and that with more than 14 categories it doesn't give up before then.
 - That a large variety doesn't take much more time or memory than a small one, up to a variety of 20,000 and about 100,000 records. On 200,000 records, one has taken 20 times as long.
+- That labelling takes seconds, whatever order the groups are in and however their numbers are spread, on up to about 200,000 groups and four keys.
 - That a description's categories and levels can be read back from its printed text, so that different groups are printed differently. The tests' reader takes any blank for a separator's space, and can't see the three characters that are escaped.
 - That labels are only refused if some record could fit two lines, which two groups a `Clash` names, and the order of the labels in a line. Tests compare these with a plain version that tries every record. That `labelled_lines` doesn't panic on the groups of one split is only tested too.
 - That the order of the records doesn't matter, that descriptions are as narrow as their keys allow and cover whole bands, the numbers in a refusal, and the rest of the printed text.

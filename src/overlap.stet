@@ -1,5 +1,6 @@
 // Finds two descriptions that one record could fit. A split never makes those, but labels can.
 import ./description { Description, Value, covers }
+import ./gaps { is_ascending, parts_of }
 import ./hull { Hull, meet }
 
 // Returns the earliest description that overlaps another, and the earliest that it overlaps.
@@ -21,11 +22,14 @@ pub fn first_overlap(descriptions: [Description]) -> (Size, Size)? {
   search(descriptions, all, all)
 }
 
+// Up to this length, finding a gap in a run costs more than it saves.
+const short_run = 16
+
 // Looks for the earliest of a run that overlaps a later one among the candidates. Both are lists of
 // positions, in ascending order.
 //
-// Comparing every pair would take many minutes for a large split. But groups come in the order of
-// the cuts, so a run of them is close together, and most candidates are outside its hull.
+// Comparing every pair would take many minutes for a large split. But if a run is close together,
+// most candidates are outside its hull. One that isn't is divided into parts that are.
 fn search(descriptions: [Description], run: [Size], candidates: [Size]) -> (Size, Size)? {
   proved require every description in descriptions {
     description.terms.size == descriptions[0].terms.size
@@ -41,14 +45,7 @@ fn search(descriptions: [Description], run: [Size], candidates: [Size]) -> (Size
   }
 
   claim if is_ascending(run) and is_ascending(candidates) {
-    every first in run {
-      every second in candidates {
-        if first < second < descriptions.size
-            and overlap(descriptions[first], descriptions[second]) {
-          result is some(found) and found <= (first, second)
-        }
-      }
-    }
+    is_no_later(result, descriptions, run, candidates)
   }
 
   start = try run.first()
@@ -57,13 +54,52 @@ fn search(descriptions: [Description], run: [Size], candidates: [Size]) -> (Size
   nearest = try near.first()
   if run.size == 1 { return (start, nearest) }
 
-  middle = run.size / 2
-  search(descriptions, run[..middle], near) else search(descriptions, run[middle..], near)
+  // Groups in the order of the cuts are usually close together already, and halving costs nothing.
+  if run.size <= short_run or near.size <= 2 * run.size {
+    middle = run.size / 2
+
+    // allow(deep-input): each call has at most 31/32 of its caller's run, and usually about half.
+    return search(descriptions, run[..middle], near) else search(descriptions, run[middle..], near)
+  }
+
+  var earliest: (Size, Size)? = none
+  parts = parts_of(descriptions, run)
+  for done, part in parts {
+    invariant if earliest is some((first, _)) {
+      any searched in parts[..done] { searched.has(first) }
+    }
+
+    invariant if is_ascending(run) and is_ascending(candidates) {
+      every searched in parts[..done] { is_no_later(earliest, descriptions, searched, near) }
+    }
+
+    earlier = part.filter(at => if earliest is some((first, _)) { at < first } else { true })
+    prove if is_ascending(run) and is_ascending(candidates) {
+      is_ascending(earlier) and is_ascending(near)
+    }
+
+    earliest = search(descriptions, earlier, near) else earliest
+    prove if is_ascending(run) and is_ascending(candidates) {
+      is_no_later(earliest, descriptions, part, near)
+    }
+  }
+
+  earliest
 }
 
-spec fn is_ascending(positions: [Size]) -> Bool {
-  every j in 0..positions.size {
-    every i in 0..j { positions[i] < positions[j] }
+// If any of a run overlaps a later candidate, a pair was found, and it doesn't come after theirs.
+spec fn is_no_later(
+  found: (Size, Size)?,
+  descriptions: [Description],
+  run: [Size],
+  candidates: [Size],
+) -> Bool {
+  every first in run {
+    every second in candidates {
+      if first < second < descriptions.size and overlap(descriptions[first], descriptions[second]) {
+        found is some(pair) and pair <= (first, second)
+      }
+    }
   }
 }
 
