@@ -191,6 +191,7 @@ Whenever `fits` answers:
 - Whenever it returns, there's a line for each group, in order. It's the description printed with each category's last label, if it has one, and the same names, ranges and bands.
 - A record that fits a description also fits its line, once its own categories are labelled.
 - If it returns, the labels have made no two lines overlap whose descriptions didn't.
+- The order of the groups changes no group's line, nor whether the labels are refused.
 
 **Where the proofs stop:**
 - What "fits" a description or a line goes by its ranges and categories as data. Printing them is only tested, and two whose categories only look alike can look the same.

@@ -10,7 +10,7 @@ import ./src/description as descriptions { Value, covers }
 import ./src/labels as labelling { Glossary }
 import ./src/levels { Levels }
 import ./src/minimums as limits { Minimums, variety_of }
-import ./src/overlap as overlaps { first_overlap, has_values, overlap }
+import ./src/overlap as overlaps { first_overlap, has_values, have_overlap, overlap }
 import ./src/partition { Cell, Leaf }
 
 pub type Description = descriptions.Description
@@ -195,6 +195,9 @@ pub fn labelled_lines(groups: [Group], labels: [Label]) -> List<Text> fails Clas
     }
   }
 
+  claim fails
+    == are_refused(groups, groups.map(group => Glossary(labels).labelled(group.description)))
+
   glossary = Glossary(labels)
   labelled = groups.map(group => glossary.labelled(group.description))
 
@@ -210,6 +213,26 @@ pub fn labelled_lines(groups: [Group], labels: [Label]) -> List<Text> fails Clas
 
   proof overlaps.shared_values_overlap(labelled)
   labelled.map(description => "{description}")
+}
+
+// Sorting the groups doesn't change whether the labels are refused. Nor can it change a line, which
+// the claims above give from just the group and the labels.
+pub proof fn group_order_is_ignored(groups: [Group], shuffled: [Group], labels: [Label]) {
+  require is_permutation(groups, shuffled)
+
+  // These only say that memory lasts.
+  require Glossary(labels) returns _
+  require every group in groups { Glossary(labels).labelled(group.description) returns _ }
+  claim if labelled_lines(groups, labels) returns _ {
+    if labelled_lines(shuffled, labels) fails _ { false }
+  }
+
+  glossary = Glossary(labels)
+  permutation_map(groups, shuffled, group => glossary.labelled(group.description))
+  overlaps.order_is_ignored(
+    groups.map(group => glossary.labelled(group.description)),
+    shuffled.map(group => glossary.labelled(group.description)),
+  )
 }
 
 // Whether a record fits a description. It needn't be one of the records that were split.
@@ -424,6 +447,11 @@ spec fn Key.is_read_into(self, column: Column) -> Bool {
       and every number: Int { bands.starts.has(number) == starts.has(number) }
     :path(readers) => column is :nested(levels) and levels.categories.size == readers.size
   }
+}
+
+// A label has changed some group's line, and two of the lines overlap.
+spec fn are_refused(groups: [Group], lines: [Description]) -> Bool {
+  (any at, group in groups { lines.get(at) != group.description }) and have_overlap(lines)
 }
 
 spec fn is_fit<Record>(record: Record, keys: [Key<Record>], description: Description) -> Bool {

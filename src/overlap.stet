@@ -113,6 +113,24 @@ pub spec fn overlap(a: Description, b: Description) -> Bool {
     and every at, term in a.terms { meet(term.extent, b.terms[at].extent) }
 }
 
+pub spec fn have_overlap(descriptions: [Description]) -> Bool {
+  any j in 0..descriptions.size {
+    any i in 0..j { overlap(descriptions[i], descriptions[j]) }
+  }
+}
+
+pub proof fn order_is_ignored(descriptions: [Description], shuffled: [Description]) {
+  claim if is_permutation(descriptions, shuffled) {
+    have_overlap(descriptions) == have_overlap(shuffled)
+  }
+
+  prove every a: Description {
+    every b: Description { overlap(a, b) == overlap(b, a) }
+  }
+
+  permutation_all_pairs(descriptions, shuffled, (a, b) => not overlap(a, b))
+}
+
 pub spec fn has_values(description: Description, values: [Value]) -> Bool {
   description.terms.size == values.size
     and every at, term in description.terms { covers(term.extent, values[at]) }
