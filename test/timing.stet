@@ -1,5 +1,5 @@
 // Times calls for the scripts beside it.
-import mondrian { Clash, Group, Label }
+import mondrian { Clash, Group, Key, Label }
 import unix { Process }
 
 // CPU time doesn't count a busy machine's waits.
@@ -25,4 +25,28 @@ pub fn timed_labelling(
   Console.print("{title}: {groups.size} groups, {time}")
   if time > most_time { panic("those labels took too long") }
   labelling
+}
+
+// Finds the groups that each record fits, and checks that a member of a group fits just that one.
+pub fn timed_fits<Record>(
+  title: Str,
+  records: [Record],
+  keys: [Key<Record>],
+  groups: [Group],
+  most_time: Duration,
+) -> List<List<Size>> {
+  descriptions = groups.map(group => group.description)
+  positions = List.filled_by(groups.size, at => Size(at))
+  start = cpu_time()
+  found =
+    records.map(record => positions.filter(at => mondrian.fits(record, keys, descriptions[at])))
+  time = cpu_time() - start
+  Console.print("{title}: {records.size} records in {groups.size} groups, {time}")
+  if time > most_time { panic("finding the records' groups took too long") }
+
+  for at, group in groups {
+    if group.members.any(member => found[member] != [at]) { panic("a record is misplaced") }
+  }
+
+  found
 }
