@@ -1,8 +1,9 @@
 // Draws large surveys of many shapes. Whatever their keys, numbers and labels are, and whatever
-// order their groups are in, labelling should be quick, and give each group the same answer.
+// order their groups are in, labelling should be quick, and give each group the same answer. So
+// should finding each item's group, whether there are a few large groups or many small ones.
 import mondrian { Group, Key, Label }
 import random { Rng }
-import ./timing { timed_labelling }
+import ./timing { timed_fits, timed_labelling }
 
 // No two of a survey's items have the same code or number.
 data Item { code: Int, number: Int, other: Int, tag: Int }
@@ -34,7 +35,13 @@ fn numbers(spread: Spread, edit rng: Rng) -> List<Int> {
   drawn
 }
 
-data Survey { title: Text, groups: List<Group>, labels: List<Label> }
+data Survey {
+  title: Text,
+  items: List<Item>,
+  keys: List<Key<Item>>,
+  groups: List<Group>,
+  labels: List<Label>,
+}
 
 fn draw_survey(spread: Spread, edit rng: Rng) -> Survey {
   firsts = numbers(spread, edit rng)
@@ -74,6 +81,8 @@ fn draw_survey(spread: Spread, edit rng: Rng) -> Survey {
   min_size = 1 + Int(rng.below(3) == 0)
   Survey {
     title: "{spread} {keys.map(key => key.name).join(", ")}, with {label_count} labels",
+    items,
+    keys,
     groups: mondrian.split(items, keys, min_size),
     labels,
   }
@@ -93,10 +102,20 @@ fn Survey.check_labelling(self, edit rng: Rng) {
   if not is_same { panic("the order of the groups changed the answer") }
 }
 
+fn Survey.check_fits(self, edit rng: Rng) {
+  large = mondrian.split(@items, @keys, min_size: item_count / 8)
+  _ = timed_fits("  large groups", @items, @keys, large, most_time)
+
+  var small = copy @groups
+  rng.shuffle(edit small)
+  _ = timed_fits("  small groups", @items, @keys, small, most_time)
+}
+
 fn main() {
   var rng = random.new(1)
   for at in 0..survey_count {
     survey = draw_survey(Spread.all[at % Spread.all.size], edit rng)
     survey.check_labelling(edit rng)
+    survey.check_fits(edit rng)
   }
 }
