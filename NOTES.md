@@ -20,6 +20,7 @@
 14. With no labels, each line is exactly the group's printed description.
 15. A reader can tell where each printed category starts and ends, whatever kind of blank it has.
 16. The order of the groups never changes a group's line, or whether my labels are refused.
+17. Whether a record fits a description is answered alike by `fits` and `find_fits`, even for a description that I made by hand, whose categories may be in any order.
 
 ## Other rules
 - A group's shared categories are those that its members have between them, as in "office Bath or York".
@@ -37,6 +38,7 @@
 - A category that contains U+200B, U+2060 or U+FEFF is quoted too, and those are written as escapes in lower case. They aren't blanks.
 - Ranges are as narrow as the members allow, in whole bands on a banded key, so a new record may fit no description.
 - `fits` calls no key's function until every term is paired. It then calls them in the order of the terms, and stops at the first that the record fails. For a nested key, it calls every level's function.
+- `find_fits` pairs every description's terms first, so the wrong keys panic even with no records. It then calls every key's function on every record, once for each different order that the terms are in.
 - A banded key is cut only between bands, and otherwise like an ordered key. Its span is the number of steps from a group's lowest band to its highest, counting empty bands. The starts' order and repeats don't matter, and with none there's one band.
 - Bands are printed as `30 to 49`, `under 40`, `40 and over`, `any` or `31`. An open end is printed as open, even where the limits of an Int leave it just one number.
 - If a group's members are in one band, that's its reason for the key, even if their numbers are all the same.

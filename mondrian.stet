@@ -12,6 +12,7 @@ import ./src/levels { Levels }
 import ./src/minimums as limits { Minimums, variety_of }
 import ./src/overlap as overlaps { first_overlap, has_values, have_overlap, overlap }
 import ./src/partition { Cell, Leaf }
+import ./src/placing { Fit }
 
 pub type Description = descriptions.Description
 pub type Term = descriptions.Term
@@ -241,6 +242,8 @@ pub proof fn group_order_is_ignored(groups: [Group], shuffled: [Group], labels: 
 // in order. Whatever the record is, this panics unless they pair off one to one, with an ordered
 // or a banded key for each range, a categorical key for each list, and a nested key with as many
 // levels for each branch. It's the range that decides, whatever a key's starts are.
+//
+// It reads through a term's categories on each call, so use `find_fits` for many records.
 pub fn fits<Record>(record: Record, keys: [Key<Record>], description: Description) -> Bool {
   require keys.size == description.terms.size
 
@@ -266,8 +269,99 @@ pub fn fits<Record>(record: Record, keys: [Key<Record>], description: Descriptio
   }
 
   // Every term is paired first, so that a record that fails on one can't hide a wrong key.
-  paired = List.filled_by(terms.size, at => position_of_key(keys, terms, at))
+  paired = pairing_of(keys, terms)
   every at, term in terms { keys[paired[at]].fits(record, term.extent) }
+}
+
+// Returns a list for each record, with the positions of the descriptions that it fits, in ascending
+// order. That's at most one, if they're from one split.
+//
+// It pairs keys with terms as `fits` does, and panics unless they pair off in every description.
+// It's much quicker than asking `fits` about each pair, but reads every key of every record.
+pub fn find_fits<Record>(
+  records: [Record],
+  keys: [Key<Record>],
+  descriptions: [Description],
+) -> List<List<Size>> {
+  claim every description in descriptions { pair_off(keys, description.terms) }
+  claim result.size == records.size
+  claim every record_at, record in records {
+    every at: Size {
+      result[record_at].has(at)
+        == (descriptions.get(at) is some(description)
+          and is_fit_by_name(record, keys, description.terms))
+    }
+  }
+
+  // Descriptions that were made by hand may list their terms in different orders.
+  runs = positions(descriptions.size).group_by(at => pairing_of(keys, descriptions[at].terms))
+
+  prove every pairing, run in runs {
+    every at in run {
+      at < descriptions.size and is_pairing(pairing, keys, descriptions[at].terms)
+    }
+  }
+
+  var found = List<Fit>()
+  for pairing, run in runs {
+    invariant every fit: Fit {
+      found.has(fit)
+        == (is_true_fit(fit, records, keys, descriptions)
+          and any done, searched in runs { not _rest.has(done) and searched.has(fit.description) })
+    }
+
+    found.append(fits_in_run(records, keys, descriptions, run, pairing))
+  }
+
+  prove every at in 0..descriptions.size {
+    any _, run in runs { run.has(at) }
+  }
+
+  prove every fit: Fit {
+    found.has(fit) == is_true_fit(fit, records, keys, descriptions)
+  }
+
+  placing.by_row(found, records.size)
+}
+
+// Finds the fits for a run of descriptions whose terms go with the keys in the same way.
+fn fits_in_run<Record>(
+  records: [Record],
+  keys: [Key<Record>],
+  descriptions: [Description],
+  run: [Size],
+  pairing: [Size],
+) -> List<Fit> {
+  claim if every at in run {
+    at < descriptions.size and is_pairing(pairing, keys, descriptions[at].terms)
+  } {
+    every fit: Fit {
+      result.has(fit)
+        == (run.has(fit.description) and is_true_fit(fit, records, keys, descriptions))
+    }
+  }
+
+  rows = records.map(record => row_of(record, keys, pairing))
+  everyone = positions(records.size)
+  prove every at in 0..records.size { everyone[at] == at and everyone.has(at) }
+  placing.fits_among(descriptions, run, rows, everyone)
+}
+
+fn row_of<Record>(record: Record, keys: [Key<Record>], pairing: [Size]) -> List<Value> {
+  claim result.size == pairing.size
+  claim every at, key_at in pairing {
+    key_at < keys.size and result[at] == keys[key_at].value(record)
+  }
+
+  pairing.map(key_at => keys[key_at].value_of(record))
+}
+
+// Returns the position of each term's key. It panics unless they pair off.
+fn pairing_of<Record>(keys: [Key<Record>], terms: [Term]) -> List<Size> {
+  require keys.size == terms.size
+  claim pair_off(keys, terms) and is_pairing(result, keys, terms)
+
+  List.filled_by(terms.size, at => position_of_key(keys, terms, at))
 }
 
 // Finds the key that goes with one term. It panics if there's none, or it's of the wrong kind.
@@ -329,6 +423,16 @@ fn Key.fits(self, record: Record, extent: Extent) -> Bool {
     :number(number_of) | :band(number_of, _) => covers(extent, :number(number_of(record)))
     :category(category_of) => covers(extent, :category(category_of(record)))
     :path(levels) => covers(extent, :path(path_of(record, levels)))
+  }
+}
+
+fn Key.value_of(self, record: Record) -> Value {
+  claim result == @value(record)
+
+  match @reader {
+    :number(number_of) | :band(number_of, _) => :number(number_of(record))
+    :category(category_of) => :category(category_of(record))
+    :path(levels) => :path(path_of(record, levels))
   }
 }
 
@@ -496,12 +600,32 @@ spec fn pair_off<Record>(keys: [Key<Record>], terms: [Term]) -> Bool {
   keys.size == terms.size and every at in 0..terms.size { has_key_of_its_kind(keys, terms, at) }
 }
 
+// It has the position of each term's one key, which is of the term's kind.
+spec fn is_pairing<Record>(pairing: [Size], keys: [Key<Record>], terms: [Term]) -> Bool {
+  pairing.size == terms.size and every term_at, paired in pairing {
+    paired < keys.size and is_of_kind(keys[paired], terms[term_at].extent) and every key_at: Int {
+      are_paired(keys, key_at, terms, term_at) == (key_at == paired)
+    }
+  }
+}
+
 spec fn is_fit_by_name<Record>(record: Record, keys: [Key<Record>], terms: [Term]) -> Bool {
   every term_at, term in terms {
     every key_at, key in keys {
       if are_paired(keys, key_at, terms, term_at) { covers(term.extent, key.value(record)) }
     }
   }
+}
+
+spec fn is_true_fit<Record>(
+  fit: Fit,
+  records: [Record],
+  keys: [Key<Record>],
+  descriptions: [Description],
+) -> Bool {
+  fit.row < records.size
+    and fit.description < descriptions.size
+    and is_fit_by_name(records[fit.row], keys, descriptions[fit.description].terms)
 }
 
 // The groups have no other members, either.

@@ -1,5 +1,5 @@
 // One quick test that rules out all of several extents.
-import ./description { Description, Extent }
+import ./description { Description, Extent, Value, covers }
 
 // Surrounds several extents of one key, and is exact for just one. `levels` has their categories
 // at each level that they all speak of.
@@ -56,6 +56,24 @@ pub fn Hull.meets(self, extent: Extent) -> Bool {
     }
 }
 
+pub fn Hull.has(self, value: Value) -> Bool {
+  claim every extent: Extent {
+    if @surrounds(extent) and covers(extent, value) { result }
+  }
+
+  claim every extent: Extent {
+    if @is_just(extent) and is_of_kind(value, extent) and result { covers(extent, value) }
+  }
+
+  match value {
+    :number(number) => @low <= number <= @high
+    :category(category) => @levels.all(level => level.has(category))
+    :path(path) => every at, level in @levels {
+      path.get(at) is some(category) and level.has(category)
+    }
+  }
+}
+
 // An extent puts no limit on what it doesn't speak of, so categories have the widest range.
 pub fn low_of(extent: Extent) -> Int {
   if extent is :range(low, _) | :bands(some(low), _) { low } else { Int.min_value() }
@@ -89,6 +107,14 @@ pub spec fn meet(a: Extent, b: Extent) -> Bool {
     and every level in 0..min(depth_of(a), depth_of(b)) {
       any category in categories_at(level, a) { categories_at(level, b).has(category) }
     }
+}
+
+pub spec fn is_of_kind(value: Value, extent: Extent) -> Bool {
+  match extent {
+    :range(_, _) | :bands(_, _) => value is :number(_)
+    :one_of(_) => value is :category(_)
+    :branch(branch) => value is :path(path) and path.size == branch.level_count
+  }
 }
 
 pub spec fn Hull.surrounds(self, extent: Extent) -> Bool {

@@ -36,10 +36,8 @@ pub fn timed_fits<Record>(
   most_time: Duration,
 ) -> List<List<Size>> {
   descriptions = groups.map(group => group.description)
-  positions = List.filled_by(groups.size, at => Size(at))
   start = cpu_time()
-  found =
-    records.map(record => positions.filter(at => mondrian.fits(record, keys, descriptions[at])))
+  found = mondrian.find_fits(records, keys, descriptions)
   time = cpu_time() - start
   Console.print("{title}: {records.size} records in {groups.size} groups, {time}")
   if time > most_time { panic("finding the records' groups took too long") }
