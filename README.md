@@ -106,6 +106,34 @@ A label is for one category on keys of one name, and both are matched exactly. O
 
 **Labels that would let a record fit two lines are refused.** If the offices LDS and YRK are in different groups and both are labelled North, both lines could read `office North`. The same can happen if a label is another category's unlabelled code. The call then fails with a `Clash`, whose `first` and `second` are the two groups' descriptions. Categories can share a text if they're in one group, or if another key or level tells their groups apart.
 
+## Finding each record's group
+`fits` says whether one record fits one description, and reads through the description's categories each time. For many records, call `find_fits` once. It gives the same answers, and usually takes about as long as the split, however many categories or groups there are.
+
+```stet
+import you/mondrian
+
+data Person { office: Text }
+
+fn office(person: Person) -> Text { person.office }
+
+fn main() {
+  staff = ["York", "York", "Bath", "Leeds"].map(office => Person { office })
+  keys = [mondrian.categorical("office", office)]
+  descriptions = mondrian.split(staff, keys, min_size: 2).map(group => group.description)
+
+  joiners = ["Leeds", "Hull", "York"].map(office => Person { office })
+  for at, fitted in mondrian.find_fits(joiners, keys, descriptions) {
+    row = if fitted.first() is some(position) { "{descriptions[position]}" } else { "no group" }
+    Console.print("{joiners[at].office}: {row}")
+  }
+}
+```
+```text
+Leeds: office Bath or Leeds
+Hull: no group
+York: office York
+```
+
 demo/main.stet is a fuller example of all four kinds of key. Run it with `stet run demo/main.stet`.
 
 ## The calls
@@ -117,6 +145,7 @@ demo/main.stet is a fuller example of all four kinds of key. Run it with `stet r
 | `nested(name, levels)` | Makes a key from one or more named functions that return a Text, broadest first. A record's path is its categories at all the levels, so York in the UK isn't York in Canada. |
 | `split(records, keys, min_size, variety, search_limit)` | Returns the groups. The last two are optional. If the records as a whole fall short, it fails with `:too_few_records` or `:too_few_answers`. |
 | `fits(record, keys, description)` | Says whether a record fits a description. Each term is checked with the key of exactly the same name. |
+| `find_fits(records, keys, descriptions)` | Returns a list for each record, with the positions of the descriptions that it fits, in ascending order. That's at most one, if they're from one split. It takes keys as `fits` does, and panics unless they suit every description. |
 | `labelled_lines(groups, labels)` | Returns a line of text for each of the groups of one split, in their order. It fails with a `Clash` if a record could fit two of the lines. |
 
 A group has its `members`, as positions in your list, and a `description`, with an extent for each key:
@@ -153,6 +182,8 @@ A banded key is cut like an ordered one, but only between bands. A nested key is
 
 A million records with three keys took 3 seconds, and 20 when each had a category of its own. With two banded keys and a nested one they took 4 seconds, and 8 when nearly each had a path of its own.
 
+Finding the groups of a million records took 2 seconds with `find_fits` when they were in 64 groups of about 9,900 postcodes, and 3 when they were in 153,000 groups on three keys.
+
 Labelling the 153,000 groups of a million records took half a second, and under 2 when they were sorted or shuffled first. A million groups took 3 seconds, and 8 when they were shuffled. It doesn't matter how a key's numbers are spread.
 
 **Labelling can still be slow if shared labels hide most of the cuts,** and the groups are only told apart by many other keys together, with wide ranges or long lists on each. The time can then go as the square of the number of groups. With one label for all of a key's 50,000 codes, and eight more keys that each listed about 15 categories, 33,000 groups took 30 seconds, against 5 with a label for each code.
@@ -186,6 +217,8 @@ Whenever `fits` answers:
 - It says yes exactly when the record's value for each key is within that key's term. So with the keys that you gave `split`, in the same order, the rules above hold of its answers.
 - If the keys have different names, no other order of them gets the opposite answer.
 
+Whenever `find_fits` answers, the keys pair off with every description's terms. It lists a description for a record exactly when the record's value for each key is within that key's term, so it never disagrees with `fits`.
+
 `labelled_lines` can only read the groups, so it changes no group, description or reason, nor what `fits` says. Unless it panics:
 - With no labels, it gives no `Clash`, and each line is exactly the group's printed description.
 - Whenever it returns, there's a line for each group, in order. It's the description printed with each category's last label, if it has one, and the same names, ranges and bands.
@@ -200,12 +233,12 @@ Whenever `fits` answers:
 - The claims use the package's own code for making a key and reading its value, and for saying whether an extent has it. Those few lines are only tested.
 
 **Only tested:**
-- That `fits` does answer, and doesn't panic, when the keys and terms pair off, and which name it gives when they don't.
+- That `fits` and `find_fits` do answer, and don't panic, when the keys and terms pair off, and which name `fits` gives when they don't. That `find_fits` lists positions once each and in order is only tested too.
 - That the first key in the ranking that can be cut is the one that's cut, which division of categories is taken, how ties between cuts are broken, and the order of groups and members. Tests compare these with a plain version, on up to 14 categories.
 - That a division is within a sixth of the most even one, on up to 21 categories. With variety, there's no such promise, and 120 records can be divided into 89 and 31 where 60 and 60 would do.
 - That the search stops at `search_limit`, and that with more than 14 categories it doesn't give up before then.
 - That a large variety doesn't take much more time or memory than a small one, up to a variety of 20,000 and about 100,000 records. On 200,000 records, one has taken 20 times as long.
-- That labelling takes seconds, whatever order the groups are in and however their numbers are spread, on up to about 200,000 groups and four keys.
+- That labelling and `find_fits` take seconds, whatever order the groups are in and however their numbers are spread, on up to about 200,000 groups and four keys.
 - That a description's categories and levels can be read back from its printed text, so that different groups are printed differently. The tests' reader takes any blank for a separator's space, and can't see the three characters that are escaped.
 - That labels are only refused if some record could fit two lines, which two groups a `Clash` names, and the order of the labels in a line. Tests compare these with a plain version that tries every record. That `labelled_lines` doesn't panic on the groups of one split is only tested too.
 - That the order of the records doesn't matter, that descriptions are as narrow as their keys allow and cover whole bands, the numbers in a refusal, and the rest of the printed text.

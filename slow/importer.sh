@@ -34,3 +34,6 @@ stet prove --time-limit none
 
 run_example 3
 stet prove --time-limit none
+
+run_example 4
+stet prove --time-limit none
