@@ -1,7 +1,7 @@
 # Notes
 
 ## Open questions
-- What should happen when labels would let a record fit two lines? If LDS and YRK are both labelled North, or YRK is labelled York and another office's code is `York`, two groups can be printed alike. The ticket on labels doesn't say, and rule 4 forbids it. For now, `labelled_lines` fails on just those inputs, and names the two groups' descriptions. It could instead print something that tells them apart, such as the codes.
+None.
 
 ## Rules that must always hold
 1. Nobody is shown in a group that's too small, or whose answers are too alike.
@@ -48,6 +48,6 @@
 - A label applies to every key of exactly its name, and to exactly its category. On a nested key, the categories above it have to match too, as they are in the records and not as they're labelled. A label with categories above it matches nothing on a categorical key.
 - A label that matches nothing is ignored, and of two for one category, the later counts. A label's text is never labelled in its turn. Keys' names, ranges and bands have no labels.
 - In a line, categories joined by "or" are ordered by their printed text, before any quoting. A label is quoted as a category with that text would be on that key.
-- Categories may share a text so long as no record could fit two lines: they may be in one group, or in groups that another key or level tells apart. In one group, the text is printed for each, as in `office North or North`.
+- Labels that would let a record fit two lines are refused, and no lines are returned. Categories may share a text so long as no record could fit two lines: they may be in one group, or in groups that another key or level tells apart. In one group, the text is printed for each, as in `office North or North`.
 - Whether a record could fit two lines goes by the lines alone, so it needn't be one of the records that were split. If several pairs of lines clash, the failure names the earliest group that's in one, and the earliest that it clashes with, in the order in which the groups were given.
 - `labelled_lines` panics if its groups have different numbers of terms, since they can't be those of one split.

@@ -106,6 +106,8 @@ A label is for one category on keys of one name, and both are matched exactly. O
 
 **Labels that would let a record fit two lines are refused.** If the offices LDS and YRK are in different groups and both are labelled North, both lines could read `office North`. The same can happen if a label is another category's unlabelled code. The call then fails with a `Clash`, whose `first` and `second` are the two groups' descriptions. Categories can share a text if they're in one group, or if another key or level tells their groups apart.
 
+If your labels are refused, either give those categories different labels, or merge their codes in the key before you split. With a key function that returns `North` for both LDS and YRK, they're one category, and `split` keeps its groups apart.
+
 ## Finding each record's group
 `fits` says whether one record fits one description, and reads through the description's categories each time. For many records, call `find_fits` once. It gives the same answers, and usually takes about as long as the split, however many categories or groups there are.
 
