@@ -7,6 +7,7 @@ import ./src/bands { Bands }
 import ./src/column { Column }
 import ./src/cut { is_true }
 import ./src/description as descriptions { Value, covers }
+import ./src/hull
 import ./src/labels as labelling { Glossary }
 import ./src/levels { Levels }
 import ./src/minimums as limits { Minimums, variety_of }
@@ -341,19 +342,30 @@ fn fits_in_run<Record>(
     }
   }
 
-  rows = records.map(record => row_of(record, keys, pairing))
+  rows = rows_of(records, keys, pairing)
   everyone = positions(records.size)
   prove every at in 0..records.size { everyone[at] == at and everyone.has(at) }
   placing.fits_among(descriptions, run, rows, everyone)
 }
 
-fn row_of<Record>(record: Record, keys: [Key<Record>], pairing: [Size]) -> List<Value> {
-  claim result.size == pairing.size
-  claim every at, key_at in pairing {
-    key_at < keys.size and result[at] == keys[key_at].value(record)
+// Reads each record's values, in the order of the terms.
+fn rows_of<Record>(records: [Record], keys: [Key<Record>], pairing: [Size]) -> List<List<Value>> {
+  claim result.size == records.size and every row in result { row.size == pairing.size }
+  claim every place, row in result {
+    every at, key_at in pairing {
+      key_at < keys.size and row[at] == keys[key_at].value(records[place])
+    }
   }
 
-  pairing.map(key_at => keys[key_at].value_of(record))
+  claim every row in result {
+    every at, key_at in pairing {
+      every extent: Extent {
+        if is_of_kind(keys[key_at], extent) { hull.is_of_kind(row[at], extent) }
+      }
+    }
+  }
+
+  records.map(record => pairing.map(key_at => keys[key_at].value_of(record)))
 }
 
 // Returns the position of each term's key. It panics unless they pair off.
@@ -428,6 +440,9 @@ fn Key.fits(self, record: Record, extent: Extent) -> Bool {
 
 fn Key.value_of(self, record: Record) -> Value {
   claim result == @value(record)
+  claim every extent: Extent {
+    if is_of_kind(self, extent) { hull.is_of_kind(result, extent) }
+  }
 
   match @reader {
     :number(number_of) | :band(number_of, _) => :number(number_of(record))

@@ -1,20 +1,30 @@
 // Finds the group of each of 250,000 records, where every group lists thousands of postcodes.
-import mondrian
+import mondrian { Key }
 import ./timing { timed_fits }
 
-fn postcode(record: Text) -> Text { record }
+data Address { postcode: Text, number: Int }
+
+fn postcode(address: Address) -> Text { address.postcode }
+fn number(address: Address) -> Int { address.number }
 
 // This is several times what the split needs.
 const most_time = 8s
 
-fn main() {
-  records = List.filled_by(250_000, number => "P{number.zero_pad(6)}")
-  keys = [mondrian.categorical("postcode", postcode)]
-  groups = mondrian.split(records, keys, min_size: 10_000)
+fn check(key: Key<Address>) {
+  addresses = List.filled_by(250_000, at => Address { postcode: "P{at.zero_pad(6)}", number: at })
+  groups = mondrian.split(addresses, [key], min_size: 10_000)
   if groups.map(group => group.members.size) != List.filled(16, 15_625) {
     panic("those aren't 16 even groups")
   }
 
-  found = timed_fits("postcodes", records + ["Q000000"], keys, groups, most_time)
-  if not found[records.size].is_empty() { panic("an unknown postcode fits a group") }
+  unknown = Address { postcode: "Q000000", number: -1 }
+  found = timed_fits(key.name, addresses + [unknown], [key], groups, most_time)
+  if not found[addresses.size].is_empty() { panic("an unknown address fits a group") }
+}
+
+fn main() {
+  check(mondrian.categorical("postcode", postcode))
+
+  // This is for comparison. Also, `split` is only proved in a program with both kinds of key.
+  check(mondrian.ordered("number", number))
 }
