@@ -127,8 +127,6 @@ pub proof fn order_is_ignored(descriptions: [Description], shuffled: [Descriptio
   prove every a: Description {
     every b: Description { overlap(a, b) == overlap(b, a) }
   }
-
-  permutation_all_pairs(descriptions, shuffled, (a, b) => not overlap(a, b))
 }
 
 pub spec fn has_values(description: Description, values: [Value]) -> Bool {
