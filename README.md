@@ -245,4 +245,4 @@ Whenever `find_fits` answers, the keys pair off with every description's terms. 
 - That labels are only refused if some record could fit two lines, which two groups a `Clash` names, and the order of the labels in a line. Tests compare these with a plain version that tries every record. That `labelled_lines` doesn't panic on the groups of one split is only tested too.
 - That the order of the records doesn't matter, that descriptions are as narrow as their keys allow and cover whole bands, the numbers in a refusal, and the rest of the printed text.
 
-`stet add` reports five calls of `panic`, some guards and a loop that may not end, since it doesn't read the claims, which rule them all out for `split`. One panic is a second count of each cut's sides, kept as a safeguard, and one is for measuring an extent of the wrong kind. Two are for `fits` with the wrong keys, and the last is for `labelled_lines` with groups that have different numbers of terms. One of the guards makes `nested` panic if it's given no levels. Your program's first `stet prove` repeats much of the package's proof, which took 45 seconds on four cores.
+`stet add` reports five calls of `panic`, some guards and a loop that may not end, since it doesn't read the claims, which rule them all out for `split`. One panic is a second count of each cut's sides, kept as a safeguard, and one is for measuring an extent of the wrong kind. Two are for `fits` or `find_fits` with the wrong keys, and the last is for `labelled_lines` with groups that have different numbers of terms. One of the guards makes `nested` panic if it's given no levels. Your program's first `stet prove` repeats much of the package's proof, which took 45 seconds on four cores.

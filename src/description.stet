@@ -56,13 +56,23 @@ pub Extent is Shown {
 fn printed(category: Str, is_nested: Bool = false) -> Text {
   is_plain = not category.is_empty()
     and unicode.trim(category) == category
-    and not unicode.words(category).has("or")
+    and not has_word_or(category)
     and not category.chars.any(char => char is ',' | '"' or needs_escape(char))
     and not (is_nested and category.has('>'))
   if is_plain { return category }
 
   // JSON's own quoting leaves in some line breaks, the marks that reverse text and invisible ones.
   json.quote(category).chars.map(char => escaped(char)).join("")
+}
+
+// This is `unicode.words(category).has("or")`, which would make printing much slower.
+fn has_word_or(category: Str) -> Bool {
+  any at in 1..category.size {
+    category[at - 1] == 'o'
+      and category[at] == 'r'
+      and (category[..at - 1].last_bytes(4).chars.last() else ' ').is_space()
+      and (category[at + 1..].chars.first() else ' ').is_space()
+  }
 }
 
 // The three are a zero-width space, a word joiner and a byte order mark. Other invisible

@@ -74,6 +74,12 @@ test "only a category that could be misread is put in quotes" {
   expect "{Extent.one_of(["a\nb\u{80}\u{2028}\u{202e}"])}" == `"a\nb\u0080\u2028\u202e"`
 }
 
+test "the word or is found just where it's one of the words between blanks" {
+  pieces = ["", "or", "o", "r", " ", "\u{a0}", "\u{3000}", "\u{200b}", "é", "\u{1f600}"]
+  category = "{each(pieces)}{each(pieces)}{each(pieces)}{each(pieces)}"
+  expect has_word_or(category) == unicode.words(category).has("or")
+}
+
 const invisibles: List<Text> = ["\u{200b}", "\u{2060}", "\u{feff}"]
 
 // What's on the page, once the characters that leave no mark are taken out.
