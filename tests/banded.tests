@@ -1,21 +1,20 @@
 // Checks banded keys on small examples, from outside the package.
-import mondrian { Group, Key, Minimum, Variety, banded, fits, ordered, split }
+import mondrian { Key, Minimum, Variety, banded, fits, ordered, split }
+import ./helpers { summaries }
 
 fn itself(age: Int) -> Int { age }
 fn by_bands(starts: [Int]) -> List<Key<Int>> { [banded("age", itself, starts)] }
 
-// Has each group's description, size and reason.
-fn rows(ages: [Int], starts: [Int], min_size: Minimum) -> List<Text> {
-  split(ages, by_bands(starts), min_size)
-    .map(group => "{group.description} ({group.members.size}, {group.reasons[0].obstacle.name})")
+fn summaries_of(ages: [Int], starts: [Int], min_size: Minimum) -> List<Text> {
+  summaries(split(ages, by_bands(starts), min_size))
 }
 
 const eight_ages: List<Int> = [22, 27, 31, 33, 38, 44, 52, 61]
 
 test "groups are cut between bands, and described by whole ones" {
-  expect rows(eight_ages, [50, 30, 40, 30], min_size: 3)
+  expect summaries_of(eight_ages, [50, 30, 40, 30], min_size: 3)
     == ["age under 40 (5, too_small)", "age 40 and over (3, too_small)"]
-  expect rows(eight_ages, [50, 30, 40, 30], min_size: 2) == [
+  expect summaries_of(eight_ages, [50, 30, 40, 30], min_size: 2) == [
     "age under 30 (2, one_band)",
     "age 30 to 39 (3, one_band)",
     "age 40 and over (3, too_small)",
@@ -37,9 +36,9 @@ test "a newcomer fits the group that has their band" {
 
 test "a band is never cut, even if its members' numbers differ" {
   ages = [31, 31, 36, 38]
-  expect rows(ages, [30, 40, 50], min_size: 2) == ["age 30 to 39 (4, one_band)"]
-  expect rows(ages, [], min_size: 2) == ["age any (4, one_band)"]
-  expect rows(ages, [31, 32], min_size: 2)
+  expect summaries_of(ages, [30, 40, 50], min_size: 2) == ["age 30 to 39 (4, one_band)"]
+  expect summaries_of(ages, [], min_size: 2) == ["age any (4, one_band)"]
+  expect summaries_of(ages, [31, 32], min_size: 2)
     == ["age 31 (2, one_band)", "age 32 and over (2, one_band)"]
   expect "{split(ages, by_bands([]), min_size: 2)[0].reasons[0]}"
     == "age: all of its members are in one band"

@@ -3,8 +3,7 @@ import mondrian {
   Branch, Description, Extent, Key, Term, banded, categorical, find_fits, fits, nested, ordered,
 }
 import random { Rng }
-import sim
-import tasks
+import ./helpers { does_panic }
 
 data Person { office: Text, country: Text = "", age: Int = 0, pay: Int = 0 }
 
@@ -46,11 +45,7 @@ test "the wrong keys for any one description panic, whatever the records are" {
   }
 
   staff = staff_in(["York"]).repeat(each(0, 1))
-  sim.allow_panics(1)
-  expect tasks.isolated(() => find_fits(staff, by_office(), [
-    right,
-    wrong,
-  ])) fails tasks.StopReport { reason: :panic, .. }
+  expect does_panic(() => find_fits(staff, by_office(), [right, wrong]))
 }
 
 const numbers: List<Int> = [Int.min_value(), -1, 0, 1, 2, 3, Int.max_value()]

@@ -1,8 +1,7 @@
 // Checks how `fits` pairs keys with terms, from outside the package.
 import mondrian { Description, Key, Term, categorical, fits, ordered }
 import random
-import sim
-import tasks
+import ./helpers { does_panic }
 
 data Person { age: Int, months: Int = 0, office: Text = "York" }
 
@@ -20,15 +19,6 @@ fn descriptions_by(keys: [Key<Person>]) -> List<Description> {
 
 fn fits_each(person: Person, keys: [Key<Person>], descriptions: [Description]) -> List<Bool> {
   descriptions.map(description => fits(person, keys, description))
-}
-
-fn does_panic<Record>(record: Record, keys: [Key<Record>], description: Description) -> Bool {
-  sim.allow_panics(1)
-  _ = tasks.isolated(() => fits(record, keys, description)) catch stop {
-    return stop.reason is :panic
-  }
-
-  false
 }
 
 test "a record fits the same group whichever key is listed first" {
@@ -85,25 +75,25 @@ test "a relabelled description takes keys with the new names" {
 
   person = Person { age: 24, months: 50 }
   expect fits(person, [ordered("service", months), ordered("years", age)], first)
-  expect does_panic(person, age_and_months(), first)
+  expect does_panic(() => fits(person, age_and_months(), first))
 }
 
 test "the wrong keys panic, even for a record that fails on another term" {
   first = descriptions_by(age_and_months())[0]
   person = Person { age: each(24, 99), months: 50 }
   by_age = ordered("age", age)
-  expect does_panic(person, [by_age, ordered("Months", months)], first)
-  expect does_panic(person, [by_age, categorical("months", office)], first)
-  expect does_panic(person, [by_age], first)
-  expect does_panic(person, [by_age, by_age], first)
-  expect does_panic(person, age_and_months() + [categorical("office", office)], first)
+  expect does_panic(() => fits(person, [by_age, ordered("Months", months)], first))
+  expect does_panic(() => fits(person, [by_age, categorical("months", office)], first))
+  expect does_panic(() => fits(person, [by_age], first))
+  expect does_panic(() => fits(person, [by_age, by_age], first))
+  expect does_panic(() => fits(person, age_and_months() + [categorical("office", office)], first))
 }
 
 test "an ordered key suits a range of bands, and a categorical key doesn't" {
   description = Description { terms: [Term { key: "age", extent: :bands(50, none) }] }
   expect fits(Person { age: 50 }, [ordered("age", age)], description)
   expect not fits(Person { age: 49 }, [ordered("age", age)], description)
-  expect does_panic(Person { age: 50 }, [categorical("age", office)], description)
+  expect does_panic(() => fits(Person { age: 50 }, [categorical("age", office)], description))
 }
 
 fn unknown_months(_person: Person) -> Int { panic("this key shouldn't be read") }
@@ -186,6 +176,6 @@ test "there's an answer exactly when the names and kinds pair off" {
   if given.sorted_by(field => field.name) == described.sorted_by(field => field.name) {
     expect fits(misfit, keys, description_of(described)) == described.is_empty()
   } else {
-    expect does_panic(misfit, keys, description_of(described))
+    expect does_panic(() => fits(misfit, keys, description_of(described)))
   }
 }

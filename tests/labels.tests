@@ -3,8 +3,7 @@ import mondrian {
   Clash, Description, Group, Key, Label, Term, banded, categorical, fits, labelled_lines, nested,
   ordered, split,
 }
-import sim
-import tasks
+import ./helpers { does_panic }
 
 data Person { office: Text, country: Text = "", team: Text = "", age: Int = 0 }
 
@@ -216,6 +215,5 @@ test "a line that stops at a country clashes with one for an office there" {
 
 test "groups with different numbers of terms can't be from one split" {
   groups = three_offices() + split(staff_in(["LDS"]), [], min_size: 1)
-  sim.allow_panics(1)
-  expect tasks.isolated(() => clash_of(groups, [])) fails tasks.StopReport { reason: :panic, .. }
+  expect does_panic(() => clash_of(groups, []))
 }

@@ -1,9 +1,8 @@
 // Checks nested keys on small examples, from outside the package.
 import mondrian {
-  Branch, Description, Group, Key, Variety, banded, categorical, fits, nested, ordered, split,
+  Branch, Description, Key, Variety, banded, categorical, fits, nested, ordered, split,
 }
-import sim
-import tasks
+import ./helpers { described, does_panic, summaries }
 
 data Person { country: Text, office: Text, age: Int = 0, answer: Text = "" }
 
@@ -19,15 +18,6 @@ fn staff_of(headcounts: [(Str, Str, Int)]) -> List<Person> {
   headcounts.flat_map(((country, office, count)) => List.filled(count, person_in(country, office)))
 }
 
-fn described(groups: [Group]) -> List<Text> { groups.map(group => "{group.description}") }
-
-// Has each group's description, size and first reason.
-fn rows(groups: [Group]) -> List<Text> {
-  groups.map(
-    group => "{group.description} ({group.members.size}, {group.reasons[0].obstacle.name})"
-  )
-}
-
 fn ten_people() -> List<Person> {
   staff_of([
     ("UK", "London", 4),
@@ -40,7 +30,7 @@ fn ten_people() -> List<Person> {
 
 test "countries are divided first, and then each one's offices" {
   groups = split(ten_people(), [place()], min_size: 3)
-  expect rows(groups) == [
+  expect summaries(groups) == [
     "place UK > London (4, one_value)",
     "place UK > Bath or York (3, too_small)",
     "place France > Lyon or Paris (3, too_small)",
@@ -55,7 +45,7 @@ test "countries are divided first, and then each one's offices" {
 
 test "if the countries can't be divided, their offices are neither tried nor described" {
   groups = split(ten_people(), [place()], min_size: 4)
-  expect rows(groups) == ["place France or UK (10, too_small)"]
+  expect summaries(groups) == ["place France or UK (10, too_small)"]
   expect fits(person_in("UK", "Hull"), [place()], groups[0].description)
   expect not fits(person_in("Norway", "Oslo"), [place()], groups[0].description)
 }
@@ -67,7 +57,7 @@ test "a reason only speaks of the level that may be cut" {
     answer,
   })) + List.filled(2, Person { country: "France", office: "Lyon", answer: "yes" })
 
-  expect rows(split(staff, [place()], min_size: 2, variety: Variety { at_least: 2, answer }))
+  expect summaries(split(staff, [place()], min_size: 2, variety: Variety { at_least: 2, answer }))
     == ["place France or UK (6, too_alike)"]
 }
 
@@ -86,7 +76,7 @@ test "a search that gives up on the countries doesn't go on to their offices" {
   countries = [("A", 7), ("B", 7), ("C", 5), ("D", 5), ("E", 4)]
   staff =
     countries.flat_map(((name, count)) => List.filled_by(count, at => person_in(name, "{at}")))
-  expect rows(split(staff, [place()], min_size: 14, search_limit: 0))
+  expect summaries(split(staff, [place()], min_size: 14, search_limit: 0))
     == ["place A or B or C or D or E (28, gave_up)"]
   expect described(split(staff, [place()], min_size: 14)) == ["place A or B", "place C or D or E"]
 }
@@ -125,12 +115,6 @@ test "any ordered or banded key will do for bands, and the keys can be in either
   }
 }
 
-fn does_panic(action: fn() -> Bool) -> Bool {
-  sim.allow_panics(1)
-  _ = tasks.isolated(() => action()) catch stop { return stop.reason is :panic }
-  false
-}
-
 test "only a nested key with as many levels will do for a branch, whatever the record is" {
   wrong_key = each(
     categorical("place", country),
@@ -155,7 +139,7 @@ test "a categorical key isn't the same kind as a nested key with one level" {
 
 test "a nested key needs a level" {
   var levels: List<fn(Person) -> Text> = [country]
-  expect not does_panic(() => nested("place", levels).name == "place")
+  expect not does_panic(() => nested("place", levels))
   levels.clear()
-  expect does_panic(() => nested("place", levels).name == "place")
+  expect does_panic(() => nested("place", levels))
 }
