@@ -1,6 +1,6 @@
 // Checks banded keys on small examples, from outside the package.
 import mondrian { Key, Minimum, Variety, banded, fits, ordered, split }
-import ./helpers { summaries }
+import ./helpers { described, summaries }
 
 fn itself(age: Int) -> Int { age }
 fn by_bands(starts: [Int]) -> List<Key<Int>> { [banded("age", itself, starts)] }
@@ -42,6 +42,12 @@ test "a band is never cut, even if its members' numbers differ" {
     == ["age 31 (2, one_band)", "age 32 and over (2, one_band)"]
   expect "{split(ages, by_bands([]), min_size: 2)[0].reasons[0]}"
     == "age: all of its members are in one band"
+}
+
+test "an open end is printed as open, even if it has room for just one number" {
+  keys = [banded("n", itself, [-9223372036854775807, 9223372036854775807])]
+  expect described(split([Int.min_value(), Int.max_value()], keys, min_size: 1))
+    == ["n under -9223372036854775807", "n 9223372036854775807 and over"]
 }
 
 fn parity(age: Int) -> Text { "{age % 2}" }

@@ -48,6 +48,23 @@ test "the wrong keys for any one description panic, whatever the records are" {
   expect does_panic(() => find_fits(staff, by_office(), [right, wrong]))
 }
 
+fn pay_unless_99(person: Person) -> Int {
+  if person.age == 99 { panic("this person's pay isn't known") }
+  person.pay
+}
+
+test "every key is read, even one that fits wouldn't get to" {
+  keys = [ordered("age", age), ordered("pay", pay_unless_99)]
+  description = Description {
+    terms: [Term { key: "age", extent: :range(24, 30) }, Term { key: "pay", extent: :range(5, 5) }],
+  }
+
+  elder = Person { office: "York", age: 99 }
+  expect "{description}" == "age 24 to 30, pay 5"
+  expect not fits(elder, keys, description)
+  expect does_panic(() => find_fits([elder], keys, [description]))
+}
+
 const numbers: List<Int> = [Int.min_value(), -1, 0, 1, 2, 3, Int.max_value()]
 
 fn any_number(edit rng: Rng) -> Int { numbers[rng.below(numbers.size)] }

@@ -178,6 +178,14 @@ test "a label that's overridden, or that matches nothing, clashes with none" {
   expect labelled_lines(three_offices(), labels) == ["office Leeds", "office Bath or York"]
 }
 
+test "a group that's given twice is only refused once a label changes some line" {
+  groups = split(staff_in(["LDS", "LDS", "YRK", "YRK"]), [by_office()], min_size: 2)
+  given = [groups[0], groups[1], groups[1]]
+  idle = each(List<Label>(), [label("office", "HUL", "Hull")], [label("office", "LDS", "LDS")])
+  expect labelled_lines(given, idle) == ["office LDS", "office YRK", "office YRK"]
+  expect clash_of(given, [label("office", "LDS", "Leeds")]) == ("office YRK", "office YRK")
+}
+
 test "categories in one group may share a text" {
   labels = [label("office", "BTH", "Other"), label("office", "YRK", "Other")]
   expect labelled_lines(three_offices(), labels) == ["office LDS", "office Other or Other"]

@@ -1,6 +1,6 @@
 // Checks nested keys on small examples, from outside the package.
 import mondrian {
-  Branch, Description, Key, Variety, banded, categorical, fits, nested, ordered, split,
+  Branch, Description, Key, Variety, banded, categorical, find_fits, fits, nested, ordered, split,
 }
 import ./helpers { described, does_panic, summaries }
 
@@ -101,6 +101,21 @@ test "banded and nested keys are mixed, widest first" {
     "place UK > York, age under 40",
     "place France > Lyon, age 50 and over",
   ]
+}
+
+test "one call finds newcomers' groups in two splits whose keys are in different orders" {
+  keys = [age_band(), place()]
+  groups = split(six_people(), keys, 2) + split(six_people(), keys.reversed(), 2)
+  newcomers = [
+    person_in("UK", "York", 29),
+    person_in("UK", "Bath", 35),
+    person_in("France", "Lyon", 120),
+    person_in("UK", "York", 45),
+    person_in("UK", "Hull", 35),
+  ]
+
+  expect find_fits(newcomers, keys, groups.map(group => group.description))
+    == [[0, 4], [2, 3], [1, 5], [], []]
 }
 
 fn elders_in_lyon() -> Description {

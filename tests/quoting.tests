@@ -1,5 +1,5 @@
 // Checks which categories and labels are quoted in a report's rows, from outside the package.
-import mondrian { Group, Label, categorical, fits, labelled_lines, nested, split }
+import mondrian { Group, Label, categorical, fits, labelled_lines, nested, ordered, split }
 import ./helpers { described }
 
 fn itself(category: Text) -> Text { category }
@@ -27,6 +27,13 @@ test "the word or is quoted at either end of a category" {
 test "or is only quoted in lower case, with a blank or an end on each side" {
   shift = each("night\u{a0}shift", "floor\u{a0}order", "DAY OR NIGHT", "day (or night)")
   expect described(groups_by("shift", [shift], min_size: 1)) == ["shift {shift}"]
+}
+
+fn gain(number: Int) -> Int { number }
+
+test "a key's name is never quoted" {
+  expect described(split([-20, -5, -1, 3], [ordered("gain, or loss", gain)], min_size: 2))
+    == ["gain, or loss -20 to -5", "gain, or loss -1 to 3"]
 }
 
 data Place { country: Text, office: Text }
