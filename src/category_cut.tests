@@ -48,7 +48,7 @@ test "a search that reaches its limit doesn't say that there's no division" {
   expect divide(words, 14, search_limit: 0) fails :gave_up
 }
 
-// The plain version in tests/rules.tests deals as this module does. This test knows nothing of
+// The plain model in tests/plain_model.tests deals as this module does. This test knows nothing of
 // dealing, and asks whether the result is really near the middle.
 test "without variety, the larger side is within a sixth of the smallest that it could be" {
   seed = each(0..200)
