@@ -1,6 +1,7 @@
 // Splits large surveys of several awkward shapes, and checks the groups' members.
 import mondrian { Variety }
 import random
+import ./checks { check_groups }
 
 data Person { age: Int, pay: Int, job: Int, answer: Int }
 
@@ -19,19 +20,12 @@ fn check(shape: Str, min_size: Int, min_variety: Int, person_at: fn(Int) -> Pers
     mondrian.categorical("job", job),
   ]
 
+  variety = Variety { at_least: min_variety, answer }
   start = Clock.monotonic()
-  groups = mondrian.split(staff, keys, min_size, Variety { at_least: min_variety, answer })
+  groups = mondrian.split(staff, keys, min_size, variety)
   elapsed = Clock.monotonic() - start
 
-  var times_seen = List.filled(staff.size, 0)
-  for group in groups {
-    variety = Set.of(group.members.map(member => staff[member].answer)).size
-    if group.members.size < min_size or variety < min_variety { panic("a group falls short") }
-    if not mondrian.fits(staff[group.members[0]], keys, group.description) { panic("a misfit") }
-    for member in group.members { times_seen[member] += 1 }
-  }
-
-  if times_seen.any(times => times != 1) { panic("a record isn't in exactly one group") }
+  check_groups(groups, staff, keys, min_size, variety)
   unsure = groups.count(group => group.reasons.any(reason => reason.obstacle is :gave_up))
   Console.print("{shape}: {groups.size} groups, {unsure} gave up, {elapsed.ms()} ms")
 }

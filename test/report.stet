@@ -1,7 +1,8 @@
 // Splits a million records on two banded keys and a nested one, which should take seconds.
 import mondrian { Variety }
 import random
-import unix { Process }
+import ./checks { check_groups }
+import ./usage { cpu_time }
 
 data Person { age: Int, pay: Int, office: Int, answer: Int }
 
@@ -13,13 +14,8 @@ fn answer(person: Person) -> Text { "{person.answer}" }
 
 const headcount = 1_000_000
 
-// This is several times what a split needs. CPU time doesn't count a busy machine's waits.
+// This is several times what a split needs.
 const most_time = 30s
-
-fn cpu_time() -> Duration {
-  :ok(user, system, _) = Process.resource_usage() else panic("can't measure this process")
-  Duration.from_ms((user + system) / 1000)
-}
 
 fn check(office_count: Int, pay_band_count: Int) {
   var rng = random.new(1)
@@ -40,23 +36,14 @@ fn check(office_count: Int, pay_band_count: Int) {
     mondrian.nested("place", [country, office]),
   ]
 
+  variety = Variety { at_least: 2, answer }
   start = cpu_time()
-  groups = mondrian.split(staff, keys, min_size: 5, variety: Variety { at_least: 2, answer })
+  groups = mondrian.split(staff, keys, min_size: 5, variety)
   time = cpu_time() - start
   Console.print("{office_count} offices, {pay_band_count} pay bands: {groups.size} groups, {time}")
   if time > most_time { panic("that split took too long") }
 
-  var times_seen = List.filled(staff.size, 0)
-  for group in groups {
-    variety = Set.of(group.members.map(member => staff[member].answer)).size
-    if group.members.size < 5 or variety < 2 { panic("a group falls short") }
-    for member in group.members {
-      if not mondrian.fits(staff[member], keys, group.description) { panic("a misfit") }
-      times_seen[member] += 1
-    }
-  }
-
-  if times_seen.any(times => times != 1) { panic("a record isn't in exactly one group") }
+  check_groups(groups, staff, keys, min_size: 5, variety)
 }
 
 fn main() {

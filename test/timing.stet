@@ -1,12 +1,6 @@
 // Times calls for the scripts beside it.
 import mondrian { Clash, Group, Key, Label }
-import unix { Process }
-
-// CPU time doesn't count a busy machine's waits.
-pub fn cpu_time() -> Duration {
-  :ok(user, system, _) = Process.resource_usage() else panic("can't measure this process")
-  Duration.from_ms((user + system) / 1000)
-}
+import ./usage { cpu_time }
 
 pub type Labelling = lines(List<Text>) | refused(Clash)
 

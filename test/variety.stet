@@ -2,7 +2,7 @@
 // for many, it climbs to the most variety that two groups could have, where the search is hardest.
 import mondrian { Variety }
 import random
-import unix { Process }
+import ./usage { cpu_time, peak_megabytes }
 
 data Visit { shop: Int, customer: Int, day: Int = 0 }
 
@@ -12,17 +12,9 @@ fn day(visit: Visit) -> Int { visit.day }
 
 const visit_count = 20_000
 
-// Each is several times what the hardest split needs. CPU time doesn't count a busy machine's
-// waits.
+// Each is several times what the hardest split needs.
 const most_time = 3s
 const most_megabytes = 100
-
-data Usage { time: Duration, megabytes: Int }
-
-fn usage() -> Usage {
-  :ok(user, system, peak) = Process.resource_usage() else panic("can't measure this process")
-  Usage { time: Duration.from_ms((user + system) / 1000), megabytes: peak / 1_000_000 }
-}
 
 // A customer can only count for both groups if they went to two shops.
 fn most_variety(visits: [Visit]) -> Int {
@@ -35,13 +27,13 @@ fn check(visits: [Visit], at_least: Int) {
   // key.
   keys = [mondrian.categorical("shop", shop), mondrian.ordered("day", day)]
 
-  before = usage()
+  start = cpu_time()
   groups = mondrian.split(visits, keys, 1, Variety { at_least, answer: customer })
-  after = usage()
+  time = cpu_time() - start
+  megabytes = peak_megabytes()
 
-  time = after.time - before.time
-  Console.print("  variety {at_least}: {groups.size} groups, {time}, peak {after.megabytes} MB")
-  if time > most_time or after.megabytes > most_megabytes { panic("that split cost too much") }
+  Console.print("  variety {at_least}: {groups.size} groups, {time}, peak {megabytes} MB")
+  if time > most_time or megabytes > most_megabytes { panic("that split cost too much") }
 }
 
 fn main() {
