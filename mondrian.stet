@@ -5,7 +5,7 @@ pub module
 
 import ./src/bands { Bands }
 import ./src/column { Column }
-import ./src/cut { is_true }
+import ./src/cut { is_true_obstacle }
 import ./src/description as descriptions { Value, covers }
 import ./src/hull
 import ./src/labels as labelling { Glossary }
@@ -112,14 +112,14 @@ pub fn split<Record>(
   // Every group has a true reason for each key.
   claim if succeeds {
     asked = minimums_for(records, min_size, variety)
-    values = keys.map(key => key.column(records))
-    every group in result { has_true_reasons(group, keys, values, asked) }
+    columns = keys.map(key => key.column(records))
+    every group in result { has_true_reasons(group, keys, columns, asked) }
   }
 
   // The default limit is enough for any group of up to 14 categories.
   claim if succeeds and search_limit >= default_search_limit {
-    values = keys.map(key => key.column(records))
-    every group in result { only_gives_up_beyond(14, group, values) }
+    columns = keys.map(key => key.column(records))
+    every group in result { only_gives_up_beyond(14, group, columns) }
   }
 
   minimums = minimums_for(records, min_size, variety)
@@ -322,7 +322,7 @@ pub fn find_fits<Record>(
     found.has(fit) == is_true_fit(fit, records, keys, descriptions)
   }
 
-  placing.by_row(found, records.size)
+  placing.by_record(found, records.size)
 }
 
 // Finds the fits for a run of descriptions whose terms go with the keys in the same way.
@@ -342,25 +342,25 @@ fn fits_in_run<Record>(
     }
   }
 
-  rows = rows_of(records, keys, pairing)
+  values = values_of(records, keys, pairing)
   everyone = positions(records.size)
   prove every at in 0..records.size { everyone[at] == at and everyone.has(at) }
-  placing.fits_among(descriptions, run, rows, everyone)
+  placing.fits_among(descriptions, run, values, everyone)
 }
 
 // Reads each record's values, in the order of the terms.
-fn rows_of<Record>(records: [Record], keys: [Key<Record>], pairing: [Size]) -> List<List<Value>> {
-  claim result.size == records.size and every row in result { row.size == pairing.size }
-  claim every place, row in result {
+fn values_of<Record>(records: [Record], keys: [Key<Record>], pairing: [Size]) -> List<List<Value>> {
+  claim result.size == records.size and every values in result { values.size == pairing.size }
+  claim every place, values in result {
     every at, key_at in pairing {
-      key_at < keys.size and row[at] == keys[key_at].value(records[place])
+      key_at < keys.size and values[at] == keys[key_at].value(records[place])
     }
   }
 
-  claim every row in result {
+  claim every values in result {
     every at, key_at in pairing {
       every extent: Extent {
-        if is_of_kind(keys[key_at], extent) { hull.is_of_kind(row[at], extent) }
+        if is_key_for(keys[key_at], extent) { hull.is_value_for(values[at], extent) }
       }
     }
   }
@@ -441,7 +441,7 @@ fn Key.fits(self, record: Record, extent: Extent) -> Bool {
 fn Key.value_of(self, record: Record) -> Value {
   claim result == @value(record)
   claim every extent: Extent {
-    if is_of_kind(self, extent) { hull.is_of_kind(result, extent) }
+    if is_key_for(self, extent) { hull.is_value_for(result, extent) }
   }
 
   match @reader {
@@ -598,11 +598,11 @@ spec fn has_key_of_its_kind<Record>(keys: [Key<Record>], terms: [Term], term_at:
 
   term = terms.get(term_at) else return false
   any key_at, key in keys {
-    are_paired(keys, key_at, terms, term_at) and is_of_kind(key, term.extent)
+    are_paired(keys, key_at, terms, term_at) and is_key_for(key, term.extent)
   }
 }
 
-spec fn is_of_kind<Record>(key: Key<Record>, extent: Extent) -> Bool {
+spec fn is_key_for<Record>(key: Key<Record>, extent: Extent) -> Bool {
   match extent {
     :range(_, _) | :bands(_, _) => key.reader is :number(_) | :band(_, _)
     :one_of(_) => key.reader is :category(_)
@@ -618,7 +618,7 @@ spec fn pair_off<Record>(keys: [Key<Record>], terms: [Term]) -> Bool {
 // It has the position of each term's one key, which is of the term's kind.
 spec fn is_pairing<Record>(pairing: [Size], keys: [Key<Record>], terms: [Term]) -> Bool {
   pairing.size == terms.size and every term_at, paired in pairing {
-    paired < keys.size and is_of_kind(keys[paired], terms[term_at].extent) and every key_at: Int {
+    paired < keys.size and is_key_for(keys[paired], terms[term_at].extent) and every key_at: Int {
       are_paired(keys, key_at, terms, term_at) == (key_at == paired)
     }
   }
@@ -638,9 +638,9 @@ spec fn is_true_fit<Record>(
   keys: [Key<Record>],
   descriptions: [Description],
 ) -> Bool {
-  fit.row < records.size
+  fit.record < records.size
     and fit.description < descriptions.size
-    and is_fit_by_name(records[fit.row], keys, descriptions[fit.description].terms)
+    and is_fit_by_name(records[fit.record], keys, descriptions[fit.description].terms)
 }
 
 // The groups have no other members, either.
@@ -699,7 +699,8 @@ spec fn has_true_reasons<Record>(
   group.reasons.size == keys.size
     and columns.size == keys.size
     and every at, reason in group.reasons {
-      reason.key == keys[at].name and is_true(reason.obstacle, columns[at], group.members, minimums)
+      reason.key == keys[at].name
+        and is_true_obstacle(reason.obstacle, columns[at], group.members, minimums)
     }
 }
 
@@ -758,7 +759,9 @@ proof fn obstacles_become_reasons<Record>(
   minimums: Minimums,
   search_limit: Size,
 ) {
-  require partition.are_true(leaf.obstacles, columns, group.members, minimums, search_limit)
+  require partition.are_true_obstacles(
+    leaf.obstacles, columns, group.members, minimums, search_limit,
+  )
   require group.reasons.size == keys.size, columns.size == keys.size
   require every at, reason in group.reasons {
     reason.key == keys[at].name and reason.obstacle == leaf.obstacles[at]

@@ -4,11 +4,11 @@
 // to the smaller side, which ends near the middle. If that isn't acceptable, the search backs up
 // and moves the smallest ones first. Finding an acceptable division is NP-hard in general, which is
 // why the search has a limit.
-part proofs/piles, proofs/deals, proofs/paths, proofs/search
+part proofs/piles, proofs/deals, proofs/trails, proofs/search
 
 import xxh
 import ./column { Column }
-import ./cut as cutting { Cut, has_one_value, is_true, may_outlast }
+import ./cut as cutting { Cut, has_one_value, is_true_obstacle, may_outlast }
 import ./minimums {
   Minimum, Minimums, Obstacle, answers_given, has_no_repeats, is_given, part_is_no_larger,
   variety_of,
@@ -37,7 +37,7 @@ pub fn division(
 
   claim if fails :gave_up { may_outlast(search_limit, column, members) }
   claim (fails :one_value) == has_one_value(column, members)
-  claim if fails obstacle { is_true(obstacle, column, members, minimums) }
+  claim if fails obstacle { is_true_obstacle(obstacle, column, members, minimums) }
 
   piles = piles_of(categories, members, minimums.answers)
   proof cuts_go_by_piles(piles, column, categories, members, minimums)
@@ -150,15 +150,15 @@ data Needs {
   digest: u64 = 0,     // A hash of its answers that doesn't depend on their order.
 }
 
-fn Needs.after_getting(self, pile: Pile, turn: Int, path: Path, is_first: Bool) -> Needs {
-  proved require @is_shown_by(path, is_first)
+fn Needs.after_getting(self, pile: Pile, turn: Int, trail: Trail, is_first: Bool) -> Needs {
+  proved require @is_shown_by(trail, is_first)
   claim never panics
   claim result.follow(self, pile) and result.are_dated(self, turn)
 
   members = max(@members - pile.size, 0)
   if @answers == 0 { return Needs { members } }
 
-  new_answers = pile.answers.filter(answer => not path.gives(is_first, answer))
+  new_answers = pile.answers.filter(answer => not trail.gives(is_first, answer))
   prove new_answers.size == @count_new(pile.answers)
   if new_answers.size >= @answers { return Needs { members } }
   if new_answers.is_empty() { return Needs { ..self, members } }
@@ -177,20 +177,20 @@ fn Needs.after_getting(self, pile: Pile, turn: Int, path: Path, is_first: Bool) 
 }
 
 // `last_chances` are the answers that are in the other side's new pile, and in no later one.
-fn Needs.after_missing(self, last_chances: [Text], path: Path, is_first: Bool) -> Needs {
-  proved require @is_shown_by(path, is_first) and @spare >= -(1 << 60)
+fn Needs.after_missing(self, last_chances: [Text], trail: Trail, is_first: Bool) -> Needs {
+  proved require @is_shown_by(trail, is_first) and @spare >= -(1 << 60)
   claim never panics
   claim result.miss(self, last_chances)
 
   if @answers == 0 { return self }
-  lost = last_chances.count(answer => not path.gives(is_first, answer))
+  lost = last_chances.count(answer => not trail.gives(is_first, answer))
   Needs { ..self, spare: @spare - lost }
 }
 
-// Whether this side of the path's deal needs as much as the earlier one, and has all of its
+// Whether this side of the trail's deal needs as much as the earlier one, and has all of its
 // answers.
-fn Needs.repeat(self, earlier: Needs, path: Path, is_first: Bool) -> Bool {
-  proved require @is_shown_by(path, is_first) and @date_like(earlier)
+fn Needs.repeat(self, earlier: Needs, trail: Trail, is_first: Bool) -> Bool {
+  proved require @is_shown_by(trail, is_first) and @date_like(earlier)
   claim never panics
   claim if result { @include(earlier) }
 
@@ -202,7 +202,7 @@ fn Needs.repeat(self, earlier: Needs, path: Path, is_first: Bool) -> Bool {
     decreases chain_length(left)
     invariant every answer in gained(earlier.gains) { gained(left).has(answer) or @has(answer) }
 
-    if gains.latest.any(answer => not path.gives(is_first, answer)) { return false }
+    if gains.latest.any(answer => not trail.gives(is_first, answer)) { return false }
     left = gains.earlier
   }
 
@@ -266,15 +266,15 @@ fn Deal.outline(self) -> Outline {
 }
 
 // Digests can collide, so a deal is only skipped once its answers have been compared.
-fn Deal.repeats(self, earlier: Deal, path: Path) -> Bool {
-  proved require @is_shown_by(path)
+fn Deal.repeats(self, earlier: Deal, trail: Trail) -> Bool {
+  proved require @is_shown_by(trail)
   proved require @first.date_like(earlier.first) and @second.date_like(earlier.second)
   claim never panics
   claim if result { @includes(earlier) }
 
   @dealt == earlier.dealt
-    and @first.repeat(earlier.first, path, true)
-    and @second.repeat(earlier.second, path, false)
+    and @first.repeat(earlier.first, trail, true)
+    and @second.repeat(earlier.second, trail, false)
 }
 
 // A deal to try. `lead` is how many more members the first side has than the second.
@@ -287,10 +287,10 @@ fn Move.then(
   last_chances: [Text],
   goes_first: Bool,
   turn: Int,
-  path: Path,
+  trail: Trail,
 ) -> Move {
   proved require @lead.abs() <= 1 << 56 and @deal.dealt < 1 << 56
-  proved require @deal.is_shown_by(path)
+  proved require @deal.is_shown_by(trail)
     and min(@deal.first.spare, @deal.second.spare) >= -(1 << 60)
   claim never panics
   claim (result.lead - @lead).abs() == pile.size
@@ -299,16 +299,16 @@ fn Move.then(
   claim result.went_first == goes_first and result.deal.dealt == @deal.dealt + 1
 
   if goes_first {
-    first = @deal.first.after_getting(pile, turn, path, true)
-    second = @deal.second.after_missing(last_chances, path, false)
+    first = @deal.first.after_getting(pile, turn, trail, true)
+    second = @deal.second.after_missing(last_chances, trail, false)
     Move {
       deal: Deal { dealt: @deal.dealt + 1, first, second },
       lead: @lead + pile.size,
       went_first: true,
     }
   } else {
-    first = @deal.first.after_missing(last_chances, path, true)
-    second = @deal.second.after_getting(pile, turn, path, false)
+    first = @deal.first.after_missing(last_chances, trail, true)
+    second = @deal.second.after_getting(pile, turn, trail, false)
     Move {
       deal: Deal { dealt: @deal.dealt + 1, first, second },
       lead: @lead - pile.size,
@@ -319,14 +319,14 @@ fn Move.then(
 
 // Where each pile went in the deal that's being tried, and which pile gave a side each answer. An
 // entry only counts while its pile is on that side, so backing up needn't remove any.
-data Path { goes_first: List<Bool> = [], givers: [Map<Text, Size>; 2] }
+data Trail { goes_first: List<Bool> = [], givers: [Map<Text, Size>; 2] }
 
-fn Path.gives(self, is_first: Bool, answer: Str) -> Bool {
+fn Trail.gives(self, is_first: Bool, answer: Str) -> Bool {
   @givers[Int(is_first)].get(answer) is some(at) and @goes_first.get(at) == is_first
 }
 
 // Backs up to where the move branches off, and makes it.
-fn Path.make(edit self, move: Move, piles: [Pile]) {
+fn Trail.make(edit self, move: Move, piles: [Pile]) {
   proved require 1 <= move.deal.dealt <= min(piles.size, @goes_first.size + 1)
   proved require @is_of(piles) and move.goes_on_from(self, piles)
   claim never panics
@@ -367,9 +367,9 @@ fn deal(piles: [Pile], size: Minimum, variety: Minimum, search_limit: Size) -> L
     (result is not none) == any cut: Cut { divides(cut, piles, size, variety) }
   }
 
-  claim if succeeds and result is some(path) {
-    path.size == piles.size and every cut: Cut {
-      if agrees(cut, piles, path, piles.size) { divides(cut, piles, size, variety) }
+  claim if succeeds and result is some(goes_first) {
+    goes_first.size == piles.size and every cut: Cut {
+      if agrees(cut, piles, goes_first, piles.size) { divides(cut, piles, size, variety) }
     }
   }
 
@@ -379,12 +379,12 @@ fn deal(piles: [Pile], size: Minimum, variety: Minimum, search_limit: Size) -> L
   proof start_needs_a_division(start.deal, piles, size, variety)
 
   // Swapping the sides changes nothing, so the largest pile is only tried on the first.
-  var path = Path { givers: [Map(), Map()] }
-  var moves: List<Move> = [start.then(piles[0], stock.last_chances[0], true, 1, path)]
+  var trail = Trail { givers: [Map(), Map()] }
+  var moves: List<Move> = [start.then(piles[0], stock.last_chances[0], true, 1, trail)]
   var tried = Map<Outline, Deal>(), move_count = 0
   proof move_keeps_prospects(start.deal, moves[0], piles)
   proof move_stays_in_bounds(start, moves[0], stock, piles)
-  proof move_goes_on(start.deal, moves[0], path, piles)
+  proof move_goes_on(start.deal, moves[0], trail, piles)
   spec var log: List<Deal> = [start.deal, moves[0].deal]
   while moves.pop() is some(move) {
     decreases (search_limit + piles.size - move_count, moves.size)
@@ -394,11 +394,11 @@ fn deal(piles: [Pile], size: Minimum, variety: Minimum, search_limit: Size) -> L
       <= most_deals(piles.size - 1)
     invariant nothing_is_missed(moves, tried, start.deal, piles)
     invariant every other in moves {
-      1 <= other.deal.dealt <= min(piles.size, path.goes_first.size + 1)
+      1 <= other.deal.dealt <= min(piles.size, trail.goes_first.size + 1)
     }
 
-    invariant every other in moves { other.branches_off(path.goes_first, start.deal, piles) }
-    invariant path.is_of(piles) and every other in moves { other.goes_on_from(path, piles) }
+    invariant every other in moves { other.branches_off(trail.goes_first, start.deal, piles) }
+    invariant trail.is_of(piles) and every other in moves { other.goes_on_from(trail, piles) }
     invariant log.size == move_count + 2 and every other in moves { other.deal.is_in(log) }
     invariant every key: Outline {
       if tried.get(key) is some(other) { other.is_in(log) }
@@ -415,12 +415,12 @@ fn deal(piles: [Pile], size: Minimum, variety: Minimum, search_limit: Size) -> L
       continue
     }
 
-    spec was = path
-    path.make(move, piles)
-    proof path_turns(move, was.goes_first, path.goes_first, moves, start.deal, piles)
-    proof waiting_moves_go_on(moves, was, path, move.deal.dealt - 1, piles)
+    spec was = trail
+    trail.make(move, piles)
+    proof trail_turns(move, was.goes_first, trail.goes_first, moves, start.deal, piles)
+    proof waiting_moves_go_on(moves, was, trail, move.deal.dealt - 1, piles)
     outline = move.deal.outline()
-    if tried.get(outline) is some(earlier) and move.deal.repeats(earlier, path) {
+    if tried.get(outline) is some(earlier) and move.deal.repeats(earlier, trail) {
       proof repeating_misses_nothing(moves, move, outline, tried, start.deal, piles)
       continue
     }
@@ -431,22 +431,22 @@ fn deal(piles: [Pile], size: Minimum, variety: Minimum, search_limit: Size) -> L
     if move_count - piles.size > search_limit { fail :gave_up }
 
     pile = piles.get(move.deal.dealt) else {
-      proof path_is_a_cut(piles, path.goes_first)
-      return path.goes_first
+      proof trail_is_a_cut(piles, trail.goes_first)
+      return trail.goes_first
     }
 
     // The smaller side's move goes on top, and so is tried first.
     is_first_smaller = move.lead <= 0
     prove headcount(piles[..move.deal.dealt]) <= headcount(piles)
     last_chances = stock.last_chances[move.deal.dealt]
-    to_larger = move.then(pile, last_chances, not is_first_smaller, move_count + 1, path)
-    to_smaller = move.then(pile, last_chances, is_first_smaller, move_count + 1, path)
+    to_larger = move.then(pile, last_chances, not is_first_smaller, move_count + 1, trail)
+    to_smaller = move.then(pile, last_chances, is_first_smaller, move_count + 1, trail)
     proof move_stays_in_bounds(move, to_larger, stock, piles)
     proof move_stays_in_bounds(move, to_smaller, stock, piles)
     proof move_keeps_prospects(move.deal, to_larger, piles)
     proof move_keeps_prospects(move.deal, to_smaller, piles)
-    proof move_goes_on(move.deal, to_larger, path, piles)
-    proof move_goes_on(move.deal, to_smaller, path, piles)
+    proof move_goes_on(move.deal, to_larger, trail, piles)
+    proof move_goes_on(move.deal, to_smaller, trail, piles)
     proof branching_misses_nothing(
       moves, move, to_larger, to_smaller, tried_before, tried, start.deal, piles,
     )

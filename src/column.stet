@@ -98,8 +98,9 @@ pub spec fn Column.has_span(self, span: Int, extent: Extent, members: [Size]) ->
   }
 }
 
-// On a banded key, this is the index of the member's band, and on a nested one, its path's id.
-pub spec fn Column.value(self, member: Int) -> Value? {
+// What the column holds in place of a member's value. On a banded key, that's the index of its
+// band, and on a nested one, its path's id. On the others, it's the value itself.
+pub spec fn Column.stand_in(self, member: Int) -> Value? {
   match self {
     :numbers(numbers) => :number(try numbers.get(member))
     :categories(categories) => :category(try categories.get(member))
@@ -111,7 +112,7 @@ pub spec fn Column.value(self, member: Int) -> Value? {
 // The member is what the column would hold for a record with this value.
 pub spec fn Column.stands_for(self, member: Int, value: Value) -> Bool {
   match self {
-    :numbers(_) | :categories(_) => @value(member) == value
+    :numbers(_) | :categories(_) => @stand_in(member) == value
     :banded(bands) => value is :number(number)
       and bands.indexes.get(member) is some(band)
       and bands.is_in(band, number)
@@ -120,7 +121,7 @@ pub spec fn Column.stands_for(self, member: Int, value: Value) -> Bool {
 }
 
 pub spec fn Column.has_values_of(self, members: [Size]) -> Bool {
-  every member in members { @value(member) is not none }
+  every member in members { @stand_in(member) is not none }
 }
 
 // The extent has every member's value, and each value or band that it names is some member's.

@@ -8,8 +8,8 @@ pub spec type Cut = up_to(Int) | among(List<Text>)
 
 pub spec fn Cut.puts_first(self, column: Column, member: Int) -> Bool {
   match self {
-    :up_to(greatest) => column.value(member) is some(:number(number)) and number <= greatest
-    :among(chosen) => column.value(member) is some(:category(category)) and chosen.has(category)
+    :up_to(greatest) => column.stand_in(member) is some(:number(number)) and number <= greatest
+    :among(chosen) => column.stand_in(member) is some(:category(category)) and chosen.has(category)
   }
 }
 
@@ -45,16 +45,17 @@ spec fn Cut.imbalance(self, column: Column, members: [Size]) -> Int {
   (@side(true, column, members).size - @side(false, column, members).size).abs()
 }
 
+// On a banded key, this says that the members are in one band.
 pub spec fn has_one_value(column: Column, members: [Size]) -> Bool {
   opaque
 
   every a in members {
-    every b in members { column.value(a) == column.value(b) }
+    every b in members { column.stand_in(a) == column.stand_in(b) }
   }
 }
 
 // Apart from `:gave_up`, no two are true of the same group.
-pub spec fn is_true(
+pub spec fn is_true_obstacle(
   obstacle: Obstacle,
   column: Column,
   members: [Size],

@@ -41,19 +41,19 @@ pub spec fn is_ascending(positions: [Size]) -> Bool {
 type Side = below | above | across
 
 // Where a description lies on one key, or on one level of a nested key. Both ends are included.
-data Span { low: Int, high: Int }
+data Interval { low: Int, high: Int }
 
-// `below` spans end at `edge` or before it, and `above` spans start after it.
+// `below` intervals end at `edge` or before it, and `above` intervals start after it.
 data Gap { edge: Int = 0, below: Int = 0, above: Int = 0 }
 
 fn Gap.pair_count(self) -> Int { @below * @above }
 
-fn Gap.side_of(self, span: Span) -> Side {
-  if span.high <= @edge { :below } else if span.low > @edge { :above } else { :across }
+fn Gap.side_of(self, interval: Interval) -> Side {
+  if interval.high <= @edge { :below } else if interval.low > @edge { :above } else { :across }
 }
 
 fn sides_of(descriptions: [Description], run: [Size]) -> Map<Size, Side> {
-  var best = Gap {}, best_spans = List.filled(run.size, Span { low: 0, high: 0 })
+  var best = Gap {}, best_intervals = List.filled(run.size, Interval { low: 0, high: 0 })
   for term_at in 0..descriptions[run[0]].terms.size {
     var depth = 0
     for at in run {
@@ -61,16 +61,16 @@ fn sides_of(descriptions: [Description], run: [Size]) -> Map<Size, Side> {
     }
 
     for level in 0..max(depth, 1) {
-      spans = if depth == 0 {
-        number_spans(descriptions, run, term_at)
+      intervals = if depth == 0 {
+        number_intervals(descriptions, run, term_at)
       } else {
-        category_spans(descriptions, run, term_at, level)
+        category_intervals(descriptions, run, term_at, level)
       }
 
-      gap = best_gap(spans)
+      gap = best_gap(intervals)
       if gap.pair_count() > best.pair_count() {
         best = gap
-        best_spans = spans
+        best_intervals = intervals
       }
     }
 
@@ -79,13 +79,14 @@ fn sides_of(descriptions: [Description], run: [Size]) -> Map<Size, Side> {
   }
 
   var sides = Map<Size, Side>()
-  for place, at in run { sides[at] = best.side_of(best_spans[place]) }
+  for place, at in run { sides[at] = best.side_of(best_intervals[place]) }
   sides
 }
 
 // It goes by the order of the numbers alone, so it doesn't matter how they're spread.
-fn best_gap(spans: [Span]) -> Gap {
-  var lows = spans.map(span => span.low), highs = spans.map(span => span.high)
+fn best_gap(intervals: [Interval]) -> Gap {
+  var lows = intervals.map(interval => interval.low)
+  var highs = intervals.map(interval => interval.high)
   lows.sort_by_int(low => low)
   highs.sort_by_int(high => high)
 
@@ -99,41 +100,41 @@ fn best_gap(spans: [Span]) -> Gap {
   best
 }
 
-fn number_spans(descriptions: [Description], run: [Size], term_at: Size) -> List<Span> {
+fn number_intervals(descriptions: [Description], run: [Size], term_at: Size) -> List<Interval> {
   run.map(at => {
     extent = descriptions[at].terms[term_at].extent
-    Span { low: low_of(extent), high: high_of(extent) }
+    Interval { low: low_of(extent), high: high_of(extent) }
   })
 }
 
 // Categories have no order, so this numbers them. Those that a description lists together are
 // linked, and each set of linked categories gets a stretch of numbers to itself.
-fn category_spans(
+fn category_intervals(
   descriptions: [Description],
   run: [Size],
   term_at: Size,
   level: Size,
-) -> List<Span> {
+) -> List<Interval> {
   var ids = Map<Str, Size>(), links = UnionFind.new()
-  id_spans = run.map(at => {
+  id_intervals = run.map(at => {
     extent = descriptions[at].terms[term_at].extent
     if level >= depth_of(extent) { return none }
 
-    var span: Span? = none
+    var interval: Interval? = none
     for category in categories_at(level, extent) {
       id = ids.get_or_insert(category, ids.size)
-      so_far = span else Span { low: id, high: id }
+      so_far = interval else Interval { low: id, high: id }
       _ = links.union(so_far.low, id)
-      span = Span { low: min(so_far.low, id), high: max(so_far.high, id) }
+      interval = Interval { low: min(so_far.low, id), high: max(so_far.high, id) }
     }
 
-    span
+    interval
   })
 
-  id_spans.map(id_span => {
+  id_intervals.map(id_interval => {
     // One that names no category at this level lies across every gap.
-    span = id_span else return Span { low: Int.min_value(), high: Int.max_value() }
-    offset = links.find(span.low) * ids.size
-    Span { low: offset + span.low, high: offset + span.high }
+    interval = id_interval else return Interval { low: Int.min_value(), high: Int.max_value() }
+    offset = links.find(interval.low) * ids.size
+    Interval { low: offset + interval.low, high: offset + interval.high }
   })
 }

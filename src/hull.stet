@@ -62,7 +62,7 @@ pub fn Hull.has(self, value: Value) -> Bool {
   }
 
   claim every extent: Extent {
-    if @is_just(extent) and is_of_kind(value, extent) and result { covers(extent, value) }
+    if @is_just(extent) and is_value_for(value, extent) and result { covers(extent, value) }
   }
 
   match value {
@@ -109,7 +109,7 @@ pub spec fn meet(a: Extent, b: Extent) -> Bool {
     }
 }
 
-pub spec fn is_of_kind(value: Value, extent: Extent) -> Bool {
+pub spec fn is_value_for(value: Value, extent: Extent) -> Bool {
   match extent {
     :range(_, _) | :bands(_, _) => value is :number(_)
     :one_of(_) => value is :category(_)

@@ -2,7 +2,7 @@
 part proofs/ordered_cut
 
 import ./column { Column }
-import ./cut as cutting { Cut, has_one_value, is_true }
+import ./cut as cutting { Cut, has_one_value, is_true_obstacle }
 import ./minimums { Minimums, Obstacle, is_given, more_members_lose_no_variety, variety_of }
 
 // Returns the greatest number on the lower side of the acceptable cut whose sides are closest in
@@ -13,7 +13,7 @@ pub fn threshold(numbers: [Int], members: [Size], minimums: Minimums) -> Int fai
   claim never panics
   claim if succeeds { Cut.up_to(result).is_acceptable(column, members, minimums) }
   claim if succeeds { Cut.up_to(result).is_most_even(column, members, minimums) }
-  claim if fails obstacle { is_true(obstacle, column, members, minimums) }
+  claim if fails obstacle { is_true_obstacle(obstacle, column, members, minimums) }
 
   var line = copy members
   line.sort_by_int(member => numbers[member])

@@ -4,7 +4,7 @@ part proofs/cells
 import u128
 import ./category_cut
 import ./column { Column }
-import ./cut { Cut, is_true, may_outlast }
+import ./cut { Cut, is_true_obstacle, may_outlast }
 import ./description { Extent, are_disjoint, is_inside }
 import ./minimums { Minimums, Obstacle }
 import ./ordered_cut
@@ -32,7 +32,7 @@ pub fn leaves(
   claim every leaf in result { minimums.has_answers_of(leaf.cell.members) }
   claim every leaf in result { leaf.cell.is_described(columns) }
   claim every leaf in result {
-    are_true(leaf.obstacles, columns, leaf.cell.members, minimums, search_limit)
+    are_true_obstacles(leaf.obstacles, columns, leaf.cell.members, minimums, search_limit)
   }
 
   claim every j in 0..result.size {
@@ -60,7 +60,7 @@ pub fn leaves(
 
     // A cell is only done once every key has met a real obstacle.
     invariant every leaf in done {
-      are_true(leaf.obstacles, columns, leaf.cell.members, minimums, search_limit)
+      are_true_obstacles(leaf.obstacles, columns, leaf.cell.members, minimums, search_limit)
     }
 
     // All the cells are apart from each other, since a cut's sides are apart and lie within the
@@ -155,7 +155,7 @@ fn try_keys(
   proved require are_all_keys(keys, columns.size) and minimums.are_met_by(cell.members)
   claim never panics
   claim if result is :stuck(obstacles) {
-    are_true(obstacles, columns, cell.members, minimums, search_limit)
+    are_true_obstacles(obstacles, columns, cell.members, minimums, search_limit)
   }
 
   claim if result is :halved(first, second) {
@@ -179,7 +179,7 @@ fn try_keys(
   for at, key in keys {
     // Without this the proof needs a long search, which an importer has no saved copy of.
     invariant every tried in keys[..at] {
-      is_true(obstacles[tried], columns[tried], cell.members, minimums)
+      is_true_obstacle(obstacles[tried], columns[tried], cell.members, minimums)
         and if obstacles[tried] is :gave_up {
           may_outlast(search_limit, columns[tried], cell.members)
         }
@@ -218,7 +218,7 @@ fn sides(
   claim never panics
   claim if succeeds { are_sides(result.0, result.1, column, members, minimums) }
   claim if fails :gave_up { may_outlast(search_limit, column, members) }
-  claim if fails obstacle { is_true(obstacle, column, members, minimums) }
+  claim if fails obstacle { is_true_obstacle(obstacle, column, members, minimums) }
   claim if succeeds and column is :numbers(_) | :banded(_) {
     is_most_even_side(result.0, column.to_cut(members), members, minimums)
   }
@@ -252,7 +252,7 @@ fn ordered_sides(numbers: [Int], members: [Size], minimums: Minimums) -> (List<S
   claim never panics
   claim if succeeds { are_sides(result.0, result.1, column, members, minimums) }
   claim if succeeds { is_most_even_side(result.0, column, members, minimums) }
-  claim if fails obstacle { is_true(obstacle, column, members, minimums) }
+  claim if fails obstacle { is_true_obstacle(obstacle, column, members, minimums) }
 
   threshold = ordered_cut.threshold(numbers, members, minimums)
   proof Cut.up_to(threshold)
@@ -272,7 +272,7 @@ fn category_sides(
   claim never panics
   claim if succeeds { are_sides(result.0, result.1, column, members, minimums) }
   claim if fails :gave_up { may_outlast(search_limit, column, members) }
-  claim if fails obstacle { is_true(obstacle, column, members, minimums) }
+  claim if fails obstacle { is_true_obstacle(obstacle, column, members, minimums) }
 
   first = category_cut.division(categories, members, minimums, search_limit)
   spec cut = Cut.among(first.keys())
@@ -302,7 +302,7 @@ spec fn are_all_keys(keys: [Size], key_count: Int) -> Bool {
   every key: Size { keys.has(key) == (key < key_count) }
 }
 
-pub spec fn are_true(
+pub spec fn are_true_obstacles(
   obstacles: [Obstacle],
   columns: [Column],
   members: [Size],
@@ -310,7 +310,7 @@ pub spec fn are_true(
   search_limit: Int,
 ) -> Bool {
   obstacles.size == columns.size and every key, column in columns {
-    is_true(obstacles[key], column, members, minimums)
+    is_true_obstacle(obstacles[key], column, members, minimums)
       and if obstacles[key] is :gave_up { may_outlast(search_limit, column, members) }
   }
 }

@@ -117,13 +117,13 @@ const names: List<Text> = ["a", "A", ""]
 type NameNumber = Int where 0 <= it <= 2
 
 data Field { name: NameNumber, is_ordered: Bool }
-data Row { values: List<Int> }
+data Record { values: List<Int> }
 
-fn number_at(row: Row, at: Int) -> Int { row.values[at] }
-fn category_at(row: Row, at: Int) -> Text { "{row.values[at]}" }
+fn number_at(record: Record, at: Int) -> Int { record.values[at] }
+fn category_at(record: Record, at: Int) -> Text { "{record.values[at]}" }
 
 // Lists the fields' keys in any order that leaves those of the same name in theirs.
-fn shuffled_keys(fields: [Field], seed: u64) -> List<Key<Row>> {
+fn shuffled_keys(fields: [Field], seed: u64) -> List<Key<Record>> {
   var order = fields.map(field => field.name), rng = random.new(seed)
   rng.shuffle(edit order)
 
@@ -138,8 +138,8 @@ fn shuffled_keys(fields: [Field], seed: u64) -> List<Key<Row>> {
   })
 }
 
-// Each field has a different value, so the row only fits if every term gets its own key.
-fn row_of(fields: [Field]) -> Row { Row { values: List.filled_by(fields.size, at => at) } }
+// Each field has a different value, so the record only fits if every term gets its own key.
+fn record_of(fields: [Field]) -> Record { Record { values: List.filled_by(fields.size, at => at) } }
 
 fn description_of(fields: [Field]) -> Description {
   Description {
@@ -153,10 +153,10 @@ fn description_of(fields: [Field]) -> Description {
 test "every term is checked with its own key, in any order" (fields: List<Field>, seed: u64) {
   keys = shuffled_keys(fields, seed)
   description = description_of(fields)
-  expect fits(row_of(fields), keys, description)
+  expect fits(record_of(fields), keys, description)
 
   for at in 0..fields.size {
-    var misfit = row_of(fields)
+    var misfit = record_of(fields)
     misfit.values[at] = -1
     expect not fits(misfit, keys, description)
   }
@@ -170,7 +170,7 @@ test "there's an answer exactly when the names and kinds pair off" {
   described = each_list_of_fields(each(0..=3))
   given = each_list_of_fields(each(0..=3))
   keys = shuffled_keys(given, seed: 0)
-  misfit = Row { values: [-1, -1, -1] }
+  misfit = Record { values: [-1, -1, -1] }
 
   // The sort is stable, so it lines up the fields of each name.
   if given.sorted_by(field => field.name) == described.sorted_by(field => field.name) {

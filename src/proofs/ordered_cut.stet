@@ -66,9 +66,11 @@ proof fn obstacles_show_in_the_steps(
   spec has_step = any at in 1..line.size { is_step(numbers, line, at) }
   spec has_big_step = any at in 1..line.size { is_big_step(numbers, line, at, minimums) }
   spec has_good_step = any at in 1..line.size { is_good_step(numbers, line, at, minimums) }
-  claim if not has_step { is_true(:one_value, column, members, minimums) }
-  claim if has_step and not has_big_step { is_true(:too_small, column, members, minimums) }
-  claim if has_big_step and not has_good_step { is_true(:too_alike, column, members, minimums) }
+  claim if not has_step { is_true_obstacle(:one_value, column, members, minimums) }
+  claim if has_step and not has_big_step { is_true_obstacle(:too_small, column, members, minimums) }
+  claim if has_big_step and not has_good_step {
+    is_true_obstacle(:too_alike, column, members, minimums)
+  }
 
   steps_are_the_cuts(column, numbers, members, line, minimums)
 }

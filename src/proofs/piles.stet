@@ -117,7 +117,7 @@ proof fn one_pile_is_one_value(
     a = holders_of(piles[0].category, categories, members)[0]
     b = holders_of(piles[1].category, categories, members)[0]
     prove members.has(a) and members.has(b) and categories[a] != categories[b]
-    prove column.value(a) != column.value(b)
+    prove column.stand_in(a) != column.stand_in(b)
   } else {
     prove every member in members {
       member < categories.size and piles.size == 1 and categories[member] == piles[0].category

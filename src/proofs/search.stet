@@ -7,7 +7,7 @@ spec fn agrees(cut: Cut, piles: [Pile], goes_first: [Bool], count: Int) -> Bool 
     and every at in 0..count { goes_first[at] == takes(cut, piles[at]) }
 }
 
-// The move branches off from the path in `goes_first`, so any cut that takes that way and then
+// The move branches off from the trail in `goes_first`, so any cut that takes that way and then
 // finishes its deal is acceptable.
 spec fn Move.branches_off(self, goes_first: [Bool], start: Deal, piles: [Pile]) -> Bool {
   opaque
@@ -21,7 +21,7 @@ spec fn Move.branches_off(self, goes_first: [Bool], start: Deal, piles: [Pile]) 
   }
 }
 
-proof fn path_turns(
+proof fn trail_turns(
   move: Move,
   was: [Bool],
   now: [Bool],
@@ -55,7 +55,7 @@ spec fn dealt_first(piles: [Pile], goes_first: [Bool]) -> [Text] {
   if goes_first.get(piles.size - 1) == true { earlier + [last.category] } else { earlier }
 }
 
-proof fn path_is_a_cut(piles: [Pile], goes_first: [Bool]) {
+proof fn trail_is_a_cut(piles: [Pile], goes_first: [Bool]) {
   require are_different(piles), goes_first.size == piles.size
   claim agrees(:among(dealt_first(piles, goes_first)), piles, goes_first, piles.size)
 }

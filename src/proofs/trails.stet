@@ -1,12 +1,12 @@
-// Why the path knows which answers each side has, though it's never cleared.
+// Why the trail knows which answers each side has, though it's never cleared.
 part of category_cut
 
 // The side has the answer from one of the first `count` piles.
-spec fn Path.gave(self, is_first: Bool, answer: Text, count: Int) -> Bool {
+spec fn Trail.gave(self, is_first: Bool, answer: Text, count: Int) -> Bool {
   @givers[Int(is_first)].get(answer) is some(at) and at < count and @goes_first.get(at) == is_first
 }
 
-spec fn Path.is_of(self, piles: [Pile]) -> Bool {
+spec fn Trail.is_of(self, piles: [Pile]) -> Bool {
   every is_first: Bool {
     every answer: Text {
       if @givers[Int(is_first)].get(answer) is some(at) {
@@ -16,7 +16,7 @@ spec fn Path.is_of(self, piles: [Pile]) -> Bool {
   }
 }
 
-spec fn Path.starts_like(self, other: Path, count: Int) -> Bool {
+spec fn Trail.starts_like(self, other: Trail, count: Int) -> Bool {
   every is_first: Bool {
     every answer: Text {
       every early in 0..=count {
@@ -26,18 +26,18 @@ spec fn Path.starts_like(self, other: Path, count: Int) -> Bool {
   }
 }
 
-spec fn Needs.is_shown_by(self, path: Path, is_first: Bool) -> Bool {
+spec fn Needs.is_shown_by(self, trail: Trail, is_first: Bool) -> Bool {
   @answers == 0 or every answer: Text {
-    @has(answer) == path.gave(is_first, answer, path.goes_first.size)
+    @has(answer) == trail.gave(is_first, answer, trail.goes_first.size)
   }
 }
 
-spec fn Deal.is_shown_by(self, path: Path) -> Bool {
-  @first.is_shown_by(path, true) and @second.is_shown_by(path, false)
+spec fn Deal.is_shown_by(self, trail: Trail) -> Bool {
+  @first.is_shown_by(trail, true) and @second.is_shown_by(trail, false)
 }
 
-// A side that needs answers has those that the path gave it before this move, and the move's own.
-spec fn Move.goes_on_from(self, path: Path, piles: [Pile]) -> Bool {
+// A side that needs answers has those that the trail gave it before this move, and the move's own.
+spec fn Move.goes_on_from(self, trail: Trail, piles: [Pile]) -> Bool {
   opaque
 
   at = @deal.dealt - 1
@@ -45,19 +45,19 @@ spec fn Move.goes_on_from(self, path: Path, piles: [Pile]) -> Bool {
     side = if is_first { @deal.first } else { @deal.second }
     side.answers == 0 or every answer: Text {
       side.has(answer)
-        == (path.gave(is_first, answer, at)
+        == (trail.gave(is_first, answer, at)
           or (is_first == @went_first and piles[at].answers.has(answer)))
     }
   }
 }
 
-proof fn move_goes_on(earlier: Deal, move: Move, path: Path, piles: [Pile]) {
+proof fn move_goes_on(earlier: Deal, move: Move, trail: Trail, piles: [Pile]) {
   require earlier.dealt < piles.size, move.follows(earlier, piles[earlier.dealt])
-  require earlier.is_shown_by(path), path.goes_first.size == earlier.dealt
-  claim move.goes_on_from(path, piles)
+  require earlier.is_shown_by(trail), trail.goes_first.size == earlier.dealt
+  claim move.goes_on_from(trail, piles)
 }
 
-proof fn waiting_moves_go_on(waiting: [Move], was: Path, now: Path, count: Int, piles: [Pile]) {
+proof fn waiting_moves_go_on(waiting: [Move], was: Trail, now: Trail, count: Int, piles: [Pile]) {
   require now.starts_like(was, count)
   require every move in waiting {
     move.goes_on_from(was, piles) and move.deal.dealt <= count + 1
