@@ -6,12 +6,12 @@ pub module
 import ./src/bands { Bands }
 import ./src/column { Column }
 import ./src/cut { is_true_obstacle }
-import ./src/description as descriptions { Value, covers }
-import ./src/hull
+import ./src/description as descriptions { Value, covers, has_values, is_value_for }
 import ./src/labels as labelling { Glossary }
 import ./src/levels { Levels }
 import ./src/minimums as limits { Minimums, variety_of }
-import ./src/overlap as overlaps { first_overlap, has_values, have_overlap, overlap }
+import ./src/obstacle as obstacles
+import ./src/overlap as overlaps { first_overlap, have_overlap, overlap }
 import ./src/partition { Cell, Leaf }
 import ./src/placing { Fit }
 
@@ -23,7 +23,7 @@ pub type Label = labelling.Label
 pub type Minimum = limits.Minimum
 pub type Refusal = limits.Refusal
 pub type Shortfall = limits.Shortfall
-pub type Obstacle = limits.Obstacle
+pub type Obstacle = obstacles.Obstacle
 
 // One way of telling records apart. Make one with `ordered`, `categorical`, `banded` or `nested`.
 pub type Key<Record> { pub readonly name: Text, internal reader: Reader<Record> }
@@ -360,7 +360,7 @@ fn values_of<Record>(records: [Record], keys: [Key<Record>], pairing: [Size]) ->
   claim every values in result {
     every at, key_at in pairing {
       every extent: Extent {
-        if is_key_for(keys[key_at], extent) { hull.is_value_for(values[at], extent) }
+        if is_key_for(keys[key_at], extent) { is_value_for(values[at], extent) }
       }
     }
   }
@@ -441,7 +441,7 @@ fn Key.fits(self, record: Record, extent: Extent) -> Bool {
 fn Key.value_of(self, record: Record) -> Value {
   claim result == @value(record)
   claim every extent: Extent {
-    if is_key_for(self, extent) { hull.is_value_for(result, extent) }
+    if is_key_for(self, extent) { is_value_for(result, extent) }
   }
 
   match @reader {

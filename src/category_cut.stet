@@ -10,9 +10,9 @@ import xxh
 import ./column { Column }
 import ./cut as cutting { Cut, has_one_value, is_true_obstacle, may_outlast }
 import ./minimums {
-  Minimum, Minimums, Obstacle, answers_given, has_no_repeats, is_given, part_is_no_larger,
-  variety_of,
+  Minimum, Minimums, answers_given, has_no_repeats, is_given, part_is_no_larger, variety_of,
 }
+import ./obstacle { Obstacle }
 
 // The members that have one category. Each of its answers is listed once.
 type Pile { category: Text, size: Size, answers: Frozen<List<Text>> }

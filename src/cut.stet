@@ -1,7 +1,8 @@
 // What a cut is, and what each obstacle says about all the cuts of a group. Only claims use this
 // module, and it knows nothing of how a cut is found.
 import ./column { Column }
-import ./minimums { Minimums, Obstacle, variety_of }
+import ./minimums { Minimums, variety_of }
+import ./obstacle { Obstacle }
 
 // The first side has the members with a number up to this one, or with one of these categories.
 pub spec type Cut = up_to(Int) | among(List<Text>)

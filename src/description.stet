@@ -1,4 +1,5 @@
-// What can be said about a group without naming its members.
+// What can be said about a group without naming its members, what's within it, and how it's
+// printed.
 import json
 import unicode
 
@@ -28,6 +29,33 @@ fn Branch.has(self, path: [Text]) -> Bool {
     and path.starts_with(@parents)
     and path.get(@parents.size) is some(category)
     and @categories.has(category)
+}
+
+// An extent puts no limit on what it doesn't speak of, so categories have the widest range.
+pub fn low_of(extent: Extent) -> Int {
+  if extent is :range(low, _) | :bands(some(low), _) { low } else { Int.min_value() }
+}
+
+pub fn high_of(extent: Extent) -> Int {
+  if extent is :range(_, high) | :bands(_, some(high)) { high } else { Int.max_value() }
+}
+
+// The number of levels at which an extent names categories.
+pub fn depth_of(extent: Extent) -> Size {
+  match extent {
+    :range(_, _) | :bands(_, _) => 0
+    :one_of(_) => 1
+    :branch(branch) => branch.parents.size + 1
+  }
+}
+
+pub fn categories_at(level: Size, extent: Extent) -> [Text] {
+  match extent {
+    :range(_, _) | :bands(_, _) => []
+    :one_of(categories) => categories
+    :branch(branch) if level < branch.parents.size => branch.parents[level..level + 1]
+    :branch(branch) => branch.categories
+  }
 }
 
 pub Extent is Shown {
@@ -107,4 +135,25 @@ pub spec fn is_inside(inner: Extent, outer: Extent) -> Bool {
   every value: Value {
     if covers(inner, value) { covers(outer, value) }
   }
+}
+
+pub spec fn meet(a: Extent, b: Extent) -> Bool {
+  low_of(a) <= high_of(b)
+    and low_of(b) <= high_of(a)
+    and every level in 0..min(depth_of(a), depth_of(b)) {
+      any category in categories_at(level, a) { categories_at(level, b).has(category) }
+    }
+}
+
+pub spec fn is_value_for(value: Value, extent: Extent) -> Bool {
+  match extent {
+    :range(_, _) | :bands(_, _) => value is :number(_)
+    :one_of(_) => value is :category(_)
+    :branch(branch) => value is :path(path) and path.size == branch.level_count
+  }
+}
+
+pub spec fn has_values(description: Description, values: [Value]) -> Bool {
+  description.terms.size == values.size
+    and every at, term in description.terms { covers(term.extent, values[at]) }
 }

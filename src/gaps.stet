@@ -1,8 +1,7 @@
 // Divides descriptions into parts that lie apart, whatever order they're in. How they're divided
 // only affects how long a search takes, so long as each is in some part.
 import graph { UnionFind }
-import ./description { Description }
-import ./hull { categories_at, depth_of, high_of, low_of }
+import ./description { Description, categories_at, depth_of, high_of, low_of }
 
 // Divides a run of positions at the gap that separates the most pairs, into those below it, those
 // above it, and those that lie across it. A split's descriptions always have a gap with none across

@@ -1,5 +1,7 @@
 // One quick test that rules out all of several extents.
-import ./description { Description, Extent, Value, covers }
+import ./description {
+  Description, Extent, Value, categories_at, covers, depth_of, high_of, is_value_for, low_of, meet,
+}
 
 // Surrounds several extents of one key, and is exact for just one. `levels` has their categories
 // at each level that they all speak of.
@@ -71,49 +73,6 @@ pub fn Hull.has(self, value: Value) -> Bool {
     :path(path) => every at, level in @levels {
       path.get(at) is some(category) and level.has(category)
     }
-  }
-}
-
-// An extent puts no limit on what it doesn't speak of, so categories have the widest range.
-pub fn low_of(extent: Extent) -> Int {
-  if extent is :range(low, _) | :bands(some(low), _) { low } else { Int.min_value() }
-}
-
-pub fn high_of(extent: Extent) -> Int {
-  if extent is :range(_, high) | :bands(_, some(high)) { high } else { Int.max_value() }
-}
-
-// The number of levels at which an extent names categories.
-pub fn depth_of(extent: Extent) -> Size {
-  match extent {
-    :range(_, _) | :bands(_, _) => 0
-    :one_of(_) => 1
-    :branch(branch) => branch.parents.size + 1
-  }
-}
-
-pub fn categories_at(level: Size, extent: Extent) -> [Text] {
-  match extent {
-    :range(_, _) | :bands(_, _) => []
-    :one_of(categories) => categories
-    :branch(branch) if level < branch.parents.size => branch.parents[level..level + 1]
-    :branch(branch) => branch.categories
-  }
-}
-
-pub spec fn meet(a: Extent, b: Extent) -> Bool {
-  low_of(a) <= high_of(b)
-    and low_of(b) <= high_of(a)
-    and every level in 0..min(depth_of(a), depth_of(b)) {
-      any category in categories_at(level, a) { categories_at(level, b).has(category) }
-    }
-}
-
-pub spec fn is_value_for(value: Value, extent: Extent) -> Bool {
-  match extent {
-    :range(_, _) | :bands(_, _) => value is :number(_)
-    :one_of(_) => value is :category(_)
-    :branch(branch) => value is :path(path) and path.size == branch.level_count
   }
 }
 

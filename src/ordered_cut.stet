@@ -3,7 +3,8 @@ part proofs/ordered_cut
 
 import ./column { Column }
 import ./cut as cutting { Cut, has_one_value, is_true_obstacle }
-import ./minimums { Minimums, Obstacle, is_given, more_members_lose_no_variety, variety_of }
+import ./minimums { Minimums, is_given, more_members_lose_no_variety, variety_of }
+import ./obstacle { Obstacle }
 
 // Returns the greatest number on the lower side of the acceptable cut whose sides are closest in
 // size. Of two that are as close, it's the lower cut.

@@ -1,7 +1,7 @@
 // Finds two descriptions that one record could fit. A split never makes those, but labels can.
-import ./description { Description, Value, covers }
+import ./description { Description, Value, has_values, meet }
 import ./gaps { is_ascending, parts_of }
-import ./hull { Hull, meet }
+import ./hull { Hull }
 
 // Returns the earliest description that overlaps another, and the earliest that it overlaps.
 pub fn first_overlap(descriptions: [Description]) -> (Size, Size)? {
@@ -127,11 +127,6 @@ pub proof fn order_is_ignored(descriptions: [Description], shuffled: [Descriptio
   prove every a: Description {
     every b: Description { overlap(a, b) == overlap(b, a) }
   }
-}
-
-pub spec fn has_values(description: Description, values: [Value]) -> Bool {
-  description.terms.size == values.size
-    and every at, term in description.terms { covers(term.extent, values[at]) }
 }
 
 pub proof fn shared_values_overlap(descriptions: [Description]) {

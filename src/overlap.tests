@@ -1,8 +1,7 @@
 // Checks the search against one that compares every pair, on descriptions in no useful order. There
 // are enough of them for it to look for gaps between them.
 import random { Rng }
-import ./description { Branch, Extent, Term }
-import ./hull { high_of, low_of }
+import ./description { Branch, Extent, Term, high_of, low_of }
 
 type DescriptionCount = Int where 0 <= it <= 150
 

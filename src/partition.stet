@@ -6,7 +6,8 @@ import ./category_cut
 import ./column { Column }
 import ./cut { Cut, is_true_obstacle, may_outlast }
 import ./description { Extent, are_disjoint, is_inside }
-import ./minimums { Minimums, Obstacle }
+import ./minimums { Minimums }
+import ./obstacle { Obstacle }
 import ./ordered_cut
 
 // Some of the records, with their extent on each key.

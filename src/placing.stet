@@ -1,9 +1,8 @@
 // Finds the descriptions that each of many records fits. Here a record is just a list of values,
 // with one for each term.
-import ./description { Description, Value }
+import ./description { Description, Value, has_values, is_value_for }
 import ./gaps { parts_of }
-import ./hull { Hull, is_value_for }
-import ./overlap { has_values }
+import ./hull { Hull }
 
 // A record and a description that it fits, by their positions.
 pub data Fit { record: Size, description: Size }
