@@ -3,6 +3,10 @@
 import graph { UnionFind }
 import ./description { Description, categories_at, depth_of, high_of, low_of }
 
+// Each part leaves out at least one in this many of its run, and usually about half. So the depth
+// of a search that divides the parts again only grows as the logarithm of the run's size.
+const shrink_divisor = 32
+
 // Divides a run of positions at the gap that separates the most pairs, into those below it, those
 // above it, and those that lie across it. A split's descriptions always have a gap with none across
 // it, where the split cut them, unless shared labels have closed it.
@@ -15,6 +19,7 @@ pub fn parts_of(descriptions: [Description], run: [Size]) -> List<List<Size>> {
     part.size < run.size and every at in part { run.has(at) }
   }
 
+  claim every part in result { (run.size - part.size) * shrink_divisor >= run.size }
   claim every at in run {
     any part in result { part.has(at) }
   }
@@ -26,8 +31,7 @@ pub fn parts_of(descriptions: [Description], run: [Size]) -> List<List<Size>> {
   sides = sides_of(descriptions, run)
   parts = run.group_by(at => sides[at]).values()
 
-  // Parts that took off a few descriptions at a time would make a search very deep.
-  if parts.all(part => part.size * 32 <= run.size * 31) { return parts }
+  if parts.all(part => (run.size - part.size) * shrink_divisor >= run.size) { return parts }
   [copy run[..run.size / 2], copy run[run.size / 2..]]
 }
 

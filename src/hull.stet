@@ -7,8 +7,12 @@ import ./description {
 // at each level that they all speak of.
 pub type Hull { low: Int, high: Int, levels: List<Set<Text>> }
 
-// `run` has the positions of the descriptions to surround.
-pub fn Hull.new(descriptions: [Description], run: [Size], term_at: Size) -> Hull {
+// Returns a hull for each term. `run` has the positions of the descriptions to surround.
+pub fn hulls_of(descriptions: [Description], run: [Size]) -> List<Hull> {
+  List.filled_by(descriptions[run[0]].terms.size, at => Hull(descriptions, run, at))
+}
+
+fn Hull.new(descriptions: [Description], run: [Size], term_at: Size) -> Hull {
   claim every at in run {
     at < descriptions.size
       and term_at < descriptions[at].terms.size

@@ -1,7 +1,7 @@
 // Finds two descriptions that one record could fit. A split never makes those, but labels can.
 import ./description { Description, Value, has_values, meet }
 import ./gaps { is_ascending, parts_of }
-import ./hull { Hull }
+import ./hull { Hull, hulls_of }
 
 // Returns the earliest description that overlaps another, and the earliest that it overlaps.
 pub fn first_overlap(descriptions: [Description]) -> (Size, Size)? {
@@ -35,6 +35,8 @@ fn search(descriptions: [Description], run: [Size], candidates: [Size]) -> (Size
     description.terms.size == descriptions[0].terms.size
   }
 
+  spec are_in_order = is_ascending(run) and is_ascending(candidates)
+
   decreases run.size
   claim terminates
   claim if result is some((first, second)) {
@@ -44,12 +46,10 @@ fn search(descriptions: [Description], run: [Size], candidates: [Size]) -> (Size
       and overlap(descriptions[first], descriptions[second])
   }
 
-  claim if is_ascending(run) and is_ascending(candidates) {
-    is_no_later(result, descriptions, run, candidates)
-  }
+  claim if are_in_order { is_no_later(result, descriptions, run, candidates) }
 
   start = try run.first()
-  hulls = List.filled_by(descriptions[start].terms.size, at => Hull(descriptions, run, at))
+  hulls = hulls_of(descriptions, run)
   near = candidates.filter(other => other > start and meets_all(hulls, descriptions[other]))
   nearest = try near.first()
   if run.size == 1 { return (start, nearest) }
@@ -58,7 +58,7 @@ fn search(descriptions: [Description], run: [Size], candidates: [Size]) -> (Size
   if run.size <= short_run or near.size <= 2 * run.size {
     middle = run.size / 2
 
-    // allow(deep-input): each call has at most 31/32 of its caller's run, and usually about half.
+    // allow(deep-input): a run is halved or else divided by `parts_of`, so calls don't go deep.
     return search(descriptions, run[..middle], near) else search(descriptions, run[middle..], near)
   }
 
@@ -69,19 +69,15 @@ fn search(descriptions: [Description], run: [Size], candidates: [Size]) -> (Size
       any searched in parts[..done] { searched.has(first) }
     }
 
-    invariant if is_ascending(run) and is_ascending(candidates) {
+    invariant if are_in_order {
       every searched in parts[..done] { is_no_later(earliest, descriptions, searched, near) }
     }
 
     earlier = part.filter(at => if earliest is some((first, _)) { at < first } else { true })
-    prove if is_ascending(run) and is_ascending(candidates) {
-      is_ascending(earlier) and is_ascending(near)
-    }
+    prove if are_in_order { is_ascending(earlier) and is_ascending(near) }
 
     earliest = search(descriptions, earlier, near) else earliest
-    prove if is_ascending(run) and is_ascending(candidates) {
-      is_no_later(earliest, descriptions, part, near)
-    }
+    prove if are_in_order { is_no_later(earliest, descriptions, part, near) }
   }
 
   earliest

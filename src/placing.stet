@@ -2,7 +2,7 @@
 // with one for each term.
 import ./description { Description, Value, has_values, is_value_for }
 import ./gaps { parts_of }
-import ./hull { Hull }
+import ./hull { Hull, hulls_of }
 
 // A record and a description that it fits, by their positions.
 pub data Fit { record: Size, description: Size }
@@ -28,7 +28,7 @@ pub fn fits_among(
   }
 
   start = run.first() else return []
-  hulls = List.filled_by(descriptions[start].terms.size, at => Hull(descriptions, run, at))
+  hulls = hulls_of(descriptions, run)
   near = candidates.filter(record => are_inside(records[record], hulls))
   if near.is_empty() { return [] }
   if run.size == 1 {
@@ -47,7 +47,7 @@ pub fn fits_among(
       }
     }
 
-    // allow(deep-input): each call has at most 31/32 of its caller's run, and usually about half.
+    // allow(deep-input): `parts_of` leaves a fixed share of a run out of each part.
     fits.append(fits_among(descriptions, part, records, near))
   }
 
