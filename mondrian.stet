@@ -11,7 +11,7 @@ import ./src/labels as labelling { Glossary }
 import ./src/levels { Levels }
 import ./src/minimums as limits { Minimums, variety_of }
 import ./src/obstacle as obstacles
-import ./src/overlap as overlaps { first_overlap, have_overlap, overlap }
+import ./src/overlap as overlaps { first_overlap, have_overlap }
 import ./src/partition { Cell, Leaf }
 import ./src/placing { Fit }
 
@@ -164,41 +164,19 @@ pub Clash is Shown {
 //
 // Categories may share a text, but it fails if a record could then fit two of the lines.
 pub fn labelled_lines(groups: [Group], labels: [Label]) -> List<Text> fails Clash {
-  claim if labels.is_empty() { succeeds }
-  claim if succeeds { result.size == groups.size }
-  claim if succeeds and labels.is_empty() {
-    every at, group in groups { result[at] == "{group.description}" }
-  }
+  spec lines = groups.map(group => Glossary(labels).labelled(group.description))
 
+  claim fails == are_refused(groups, lines)
   claim if succeeds {
-    every at, group in groups {
-      result[at] == "{Glossary(labels).labelled(group.description)}"
-    }
+    result.size == groups.size and every at, line in lines { result[at] == "{line}" }
   }
 
-  // Labels never put one record's values on two lines, and are only refused if two lines overlap.
-  claim if succeeds {
-    lines = groups.map(group => Glossary(labels).labelled(group.description))
-    every values: List<Value> {
-      every j in 0..groups.size {
-        every i in 0..j {
-          if has_values(lines[i], values) and has_values(lines[j], values) {
-            has_values(groups[i].description, values) and has_values(groups[j].description, values)
-          }
-        }
-      }
-    }
+  claim if labels.is_empty() {
+    succeeds and every at, group in groups { result[at] == "{group.description}" }
   }
 
-  claim if fails {
-    lines = groups.map(group => Glossary(labels).labelled(group.description))
-    any j in 0..groups.size {
-      any i in 0..j { overlap(lines[i], lines[j]) }
-    }
-  }
-
-  claim fails
-    == are_refused(groups, groups.map(group => Glossary(labels).labelled(group.description)))
+  // Labels never put a record on two lines, unless it already fitted both descriptions.
+  claim if succeeds { add_no_overlap(groups, lines) }
 
   glossary = Glossary(labels)
   labelled = groups.map(group => glossary.labelled(group.description))
@@ -208,6 +186,8 @@ pub fn labelled_lines(groups: [Group], labels: [Label]) -> List<Text> fails Clas
     panic("the groups aren't those of one split")
   }
 
+  // If no line has changed, any overlap was in the groups as they were given, and isn't the labels'
+  // fault. Once one has, every overlap is refused, even that of a group that's given twice.
   is_changed = any at, group in groups { labelled[at] != group.description }
   if is_changed and first_overlap(labelled) is some((first, second)) {
     fail Clash { first: groups[first].description, second: groups[second].description }
@@ -571,6 +551,19 @@ spec fn Key.is_read_into(self, column: Column) -> Bool {
 // A label has changed some group's line, and two of the lines overlap.
 spec fn are_refused(groups: [Group], lines: [Description]) -> Bool {
   (any at, group in groups { lines.get(at) != group.description }) and have_overlap(lines)
+}
+
+// Whatever values fit two of the lines fit both of their groups' descriptions too.
+spec fn add_no_overlap(groups: [Group], lines: [Description]) -> Bool {
+  lines.size == groups.size and every values: List<Value> {
+    every j in 0..groups.size {
+      every i in 0..j {
+        if has_values(lines[i], values) and has_values(lines[j], values) {
+          has_values(groups[i].description, values) and has_values(groups[j].description, values)
+        }
+      }
+    }
+  }
 }
 
 spec fn is_fit<Record>(record: Record, keys: [Key<Record>], description: Description) -> Bool {
