@@ -169,20 +169,32 @@ pub spec fn Column.to_cut(self, members: [Size]) -> Column {
   match self {
     :numbers(_) | :categories(_) => self
     :banded(bands) => :numbers(bands.indexes)
-    :nested(levels) => :categories(levels.categories.get(levels.first_difference(members)) else [])
+    :nested(levels) => :categories(levels.categories_to_cut(members))
   }
 }
 
-// The first's numbers are all below the second's, or they have no category in common.
-pub spec fn Column.separates(self, first: [Size], second: [Size]) -> Bool {
+// `first` and `second` lie apart on whatever a cut of these members goes by.
+pub spec fn Column.separates(self, first: [Size], second: [Size], members: [Size]) -> Bool {
+  match self {
+    :numbers(numbers) => are_all_below(numbers, first, second)
+    :banded(bands) => are_all_below(bands.indexes, first, second)
+    :categories(categories) => share_no_category(categories, first, second)
+    :nested(levels) => share_no_category(levels.categories_to_cut(members), first, second)
+  }
+}
+
+spec fn are_all_below(numbers: [Int], first: [Size], second: [Size]) -> Bool {
   every a in first {
     every b in second {
-      match self {
-        :numbers(numbers) => a < numbers.size and b < numbers.size and numbers[a] < numbers[b]
-        :categories(categories) =>
-          a < categories.size and b < categories.size and categories[a] != categories[b]
-        :banded(_) | :nested(_) => false  // These are separated by what they're cut on.
-      }
+      a < numbers.size and b < numbers.size and numbers[a] < numbers[b]
+    }
+  }
+}
+
+spec fn share_no_category(categories: [Text], first: [Size], second: [Size]) -> Bool {
+  every a in first {
+    every b in second {
+      a < categories.size and b < categories.size and categories[a] != categories[b]
     }
   }
 }

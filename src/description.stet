@@ -6,8 +6,9 @@ import unicode
 // One record's value for one key. A path has a category for each level, broadest first.
 pub type Value = number(Int) | category(Text) | path(List<Text>)
 
-// The values that a group has for one key. A range includes both of its ends, and categories are
-// in ascending order. `bands` is a range of whole bands, with none for an end that's open.
+// The values that a group has for one key. A range includes both of its ends. `bands` is a range of
+// whole bands, with none for an end that's open. `split` lists categories in ascending order, but
+// nothing may rely on that, since an extent that was made by hand can have them in any.
 pub type Extent = range(Int, Int) | one_of(List<Text>) | bands(Int?, Int?) | branch(Branch)
 
 // A group's values for a nested key that has `level_count` levels. Its members all have `parents`
@@ -94,6 +95,9 @@ fn printed(category: Str, is_nested: Bool = false) -> Text {
 }
 
 // This is `unicode.words(category).has("or")`, which would make printing much slower.
+//
+// `last` reads all the characters before it, so it's given just the four bytes that one can take.
+// Otherwise a long category with "or" all through it would take quadratic time.
 fn has_word_or(category: Str) -> Bool {
   any at in 1..category.size {
     category[at - 1] == 'o'
@@ -117,7 +121,8 @@ fn escaped(char: Char) -> Text {
 // A key's name and a group's extent on it.
 pub data Term { key: Text, extent: Extent }
 
-// Has a term for each key, in the order of the keys.
+// Has a term for each key. `split` lists them in the order of its keys, but a description that was
+// made by hand can have them in any.
 pub data Description { terms: List<Term> }
 
 pub Description is Shown {

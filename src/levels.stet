@@ -108,6 +108,11 @@ pub spec fn Levels.first_difference(self, members: [Size]) -> Int {
   @categories.find_where(level => not is_shared(level, members)) else (@categories.size - 1)
 }
 
+// Every record's category at the level at which these members would be cut.
+pub spec fn Levels.categories_to_cut(self, members: [Size]) -> List<Text> {
+  @categories.get(@first_difference(members)) else []
+}
+
 spec fn is_shared(level: [Text], members: [Size]) -> Bool {
   every a in members {
     every b in members { level.get(a) == level.get(b) }

@@ -326,7 +326,7 @@ spec fn are_sides(
 ) -> Bool {
   is_shared_out(members, first, second)
     and first.size + second.size == members.size
-    and column.to_cut(members).separates(first, second)
+    and column.separates(first, second, members)
     and minimums.are_met_by(first)
     and minimums.are_met_by(second)
 }

@@ -25,6 +25,6 @@ fn check(key: Key<Address>) {
 fn main() {
   check(mondrian.categorical("postcode", postcode))
 
-  // This is for comparison. Also, `split` is only proved in a program with both kinds of key.
+  // This is for comparison. This script's proof needs it too, as variety.stet explains.
   check(mondrian.ordered("number", number))
 }

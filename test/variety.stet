@@ -23,8 +23,9 @@ fn most_variety(visits: [Visit]) -> Int {
 }
 
 fn check(visits: [Visit], at_least: Int) {
-  // The day is never cut. It's here because `split` is only proved in a program with both kinds of
-  // key.
+  // The day is never cut. `stet prove` repeats the package's own claims for each script's records,
+  // and can't show that `split` never panics unless the script stores a function for numbers and
+  // one for categories. A program that imports the package doesn't need such a key to use it.
   keys = [mondrian.categorical("shop", shop), mondrian.ordered("day", day)]
 
   start = cpu_time()

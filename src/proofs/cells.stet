@@ -16,8 +16,7 @@ proof fn separate_cells_are_apart(
 ) {
   require first.is_described(columns), second.is_described(columns), cell.is_described(columns)
   require is_shared_out(cell.members, first.members, second.members)
-  require key < columns.size,
-    columns[key].to_cut(cell.members).separates(first.members, second.members)
+  require key < columns.size, columns[key].separates(first.members, second.members, cell.members)
   claim are_apart(first, second)
 
   separate_extents_are_disjoint(
@@ -39,7 +38,7 @@ proof fn separate_extents_are_disjoint(
   members: [Size],
 ) {
   require column.is_spanned_by(a, first), column.is_spanned_by(b, second)
-  require column.to_cut(members).separates(first, second)
+  require column.separates(first, second, members)
   require every member in first { members.has(member) },
     every member in second { members.has(member) }
   claim are_disjoint(a, b)
