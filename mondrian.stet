@@ -3,6 +3,8 @@
 
 pub module
 
+part src/calls/definitions, src/calls/laws, src/proofs/calls
+
 import ./src/bands { Bands }
 import ./src/column { Column }
 import ./src/cut { is_true_obstacle }
@@ -197,26 +199,6 @@ pub fn labelled_lines(groups: [Group], labels: [Label]) -> List<Text> fails Clas
   labelled.map(description => "{description}")
 }
 
-// Sorting the groups doesn't change whether the labels are refused. Nor can it change a line, which
-// the claims above give from just the group and the labels.
-pub proof fn group_order_is_ignored(groups: [Group], shuffled: [Group], labels: [Label]) {
-  require is_permutation(groups, shuffled)
-
-  // These only say that memory lasts.
-  require Glossary(labels) returns _
-  require every group in groups { Glossary(labels).labelled(group.description) returns _ }
-  claim if labelled_lines(groups, labels) returns _ {
-    if labelled_lines(shuffled, labels) fails _ { false }
-  }
-
-  glossary = Glossary(labels)
-  permutation_map(groups, shuffled, group => glossary.labelled(group.description))
-  overlaps.order_is_ignored(
-    groups.map(group => glossary.labelled(group.description)),
-    shuffled.map(group => glossary.labelled(group.description)),
-  )
-}
-
 // Whether a record fits a description. It needn't be one of the records that were split.
 //
 // Each term is checked with the key of the same name, and keys that share a name go with its terms
@@ -380,25 +362,6 @@ fn position_of_key<Record>(keys: [Key<Record>], terms: [Term], term_at: Size) ->
   panic("the term {term.key} has no key of its own")
 }
 
-// If the keys have different names, their order changes neither whether they pair off with the
-// terms, nor what `fits` answers.
-pub proof fn key_order_is_ignored<Record>(
-  record: Record,
-  keys: [Key<Record>],
-  shuffled: [Key<Record>],
-  description: Description,
-) {
-  require keys.all_distinct(key => key.name), is_permutation(keys, shuffled)
-  require keys.size == description.terms.size
-  claim pair_off(keys, description.terms) == pair_off(shuffled, description.terms)
-  claim if fits(record, keys, description) returns answer {
-    if fits(record, shuffled, description) returns other { answer == other }
-  }
-
-  distinct_names_pair_by_name(keys, description.terms)
-  distinct_names_pair_by_name(shuffled, description.terms)
-}
-
 fn Key.suits(self, extent: Extent) -> Bool {
   match @reader {
     :number(_) | :band(_, _) => extent is :range(_, _) | :bands(_, _)
@@ -424,14 +387,6 @@ fn Key.value_of(self, record: Record) -> Value {
     if is_key_for(self, extent) { is_value_for(result, extent) }
   }
 
-  match @reader {
-    :number(number_of) | :band(number_of, _) => :number(number_of(record))
-    :category(category_of) => :category(category_of(record))
-    :path(levels) => :path(path_of(record, levels))
-  }
-}
-
-internal spec fn Key.value(self, record: Record) -> Value {
   match @reader {
     :number(number_of) | :band(number_of, _) => :number(number_of(record))
     :category(category_of) => :category(category_of(record))
@@ -521,279 +476,4 @@ fn group_of<Record>(leaf: Leaf, keys: [Key<Record>]) -> Group {
   reasons =
     List.filled_by(keys.size, at => Reason { key: keys[at].name, obstacle: leaf.obstacles[at] })
   Group { members: leaf.cell.members, description: Description { terms }, reasons }
-}
-
-// The claims on `split` and `fits` are written in these terms, which are never compiled.
-
-spec fn is_acceptable<Record>(
-  members: [Size],
-  records: [Record],
-  min_size: Int,
-  variety: Variety<Record>?,
-) -> Bool {
-  members.size >= min_size
-    and if variety is some(asked) {
-      variety_of(records.map(record => asked.answer(record)), members) >= asked.at_least
-    }
-}
-
-// The column is of the key's kind, and has its starts.
-spec fn Key.is_read_into(self, column: Column) -> Bool {
-  match @reader {
-    :number(_) => column is :numbers(_)
-    :category(_) => column is :categories(_)
-    :band(_, starts) => column is :banded(bands)
-      and every number: Int { bands.starts.has(number) == starts.has(number) }
-    :path(readers) => column is :nested(levels) and levels.categories.size == readers.size
-  }
-}
-
-// A label has changed some group's line, and two of the lines overlap.
-spec fn are_refused(groups: [Group], lines: [Description]) -> Bool {
-  (any at, group in groups { lines.get(at) != group.description }) and have_overlap(lines)
-}
-
-// Whatever values fit two of the lines fit both of their groups' descriptions too.
-spec fn add_no_overlap(groups: [Group], lines: [Description]) -> Bool {
-  lines.size == groups.size and every values: List<Value> {
-    every j in 0..groups.size {
-      every i in 0..j {
-        if has_values(lines[i], values) and has_values(lines[j], values) {
-          has_values(groups[i].description, values) and has_values(groups[j].description, values)
-        }
-      }
-    }
-  }
-}
-
-spec fn is_fit<Record>(record: Record, keys: [Key<Record>], description: Description) -> Bool {
-  description.terms.size == keys.size
-    and every at, key in keys { covers(description.terms[at].extent, key.value(record)) }
-}
-
-spec fn are_named_in_order<Record>(keys: [Key<Record>], terms: [Term]) -> Bool {
-  keys.size == terms.size and every at, term in terms { keys[at].name == term.key }
-}
-
-// The first key of a name goes with the first term of that name, and so on.
-spec fn are_paired<Record>(keys: [Key<Record>], key_at: Int, terms: [Term], term_at: Int) -> Bool {
-  opaque
-
-  key = keys.get(key_at) else return false
-  term = terms.get(term_at) else return false
-  key.name == term.key
-    and keys[..key_at].count(other => other.name == term.key)
-      == terms[..term_at].count(other => other.key == term.key)
-}
-
-spec fn has_key_of_its_kind<Record>(keys: [Key<Record>], terms: [Term], term_at: Int) -> Bool {
-  opaque
-
-  term = terms.get(term_at) else return false
-  any key_at, key in keys {
-    are_paired(keys, key_at, terms, term_at) and is_key_for(key, term.extent)
-  }
-}
-
-spec fn is_key_for<Record>(key: Key<Record>, extent: Extent) -> Bool {
-  match extent {
-    :range(_, _) | :bands(_, _) => key.reader is :number(_) | :band(_, _)
-    :one_of(_) => key.reader is :category(_)
-    :branch(branch) => key.reader is :path(levels) and levels.size == branch.level_count
-  }
-}
-
-// No key goes with two terms, so if there are as many of each, none is left over.
-spec fn pair_off<Record>(keys: [Key<Record>], terms: [Term]) -> Bool {
-  keys.size == terms.size and every at in 0..terms.size { has_key_of_its_kind(keys, terms, at) }
-}
-
-// It has the position of each term's one key, which is of the term's kind.
-spec fn is_pairing<Record>(pairing: [Size], keys: [Key<Record>], terms: [Term]) -> Bool {
-  pairing.size == terms.size and every term_at, paired in pairing {
-    paired < keys.size and is_key_for(keys[paired], terms[term_at].extent) and every key_at: Int {
-      are_paired(keys, key_at, terms, term_at) == (key_at == paired)
-    }
-  }
-}
-
-spec fn is_fit_by_name<Record>(record: Record, keys: [Key<Record>], terms: [Term]) -> Bool {
-  every term_at, term in terms {
-    every key_at, key in keys {
-      if are_paired(keys, key_at, terms, term_at) { covers(term.extent, key.value(record)) }
-    }
-  }
-}
-
-spec fn is_true_fit<Record>(
-  fit: Fit,
-  records: [Record],
-  keys: [Key<Record>],
-  descriptions: [Description],
-) -> Bool {
-  fit.record < records.size
-    and fit.description < descriptions.size
-    and is_fit_by_name(records[fit.record], keys, descriptions[fit.description].terms)
-}
-
-// The groups have no other members, either.
-spec fn each_is_in_one_group(record_count: Int, groups: [Group]) -> Bool {
-  every position: Size {
-    groups.sum(group => group.members.count_of(position)) == Int(position < record_count)
-  }
-}
-
-spec fn each_fits_its_group<Record>(
-  records: [Record],
-  keys: [Key<Record>],
-  groups: [Group],
-) -> Bool {
-  every group in groups {
-    every member in group.members {
-      member < records.size and is_fit(records[member], keys, group.description)
-    }
-  }
-}
-
-// This covers any record at all, and not only those that were split.
-spec fn none_fits_two<Record>(keys: [Key<Record>], groups: [Group]) -> Bool {
-  every record: Record {
-    every j in 0..groups.size {
-      every i in 0..j {
-        not (is_fit(record, keys, groups[i].description)
-          and is_fit(record, keys, groups[j].description))
-      }
-    }
-  }
-}
-
-spec fn equals_stay_together<Record>(
-  records: [Record],
-  keys: [Key<Record>],
-  groups: [Group],
-) -> Bool {
-  every a in 0..records.size {
-    every b in 0..records.size {
-      if every key in keys { key.value(records[a]) == key.value(records[b]) } {
-        every group in groups { group.members.has(a) == group.members.has(b) }
-      }
-    }
-  }
-}
-
-spec fn has_true_reasons<Record>(
-  group: Group,
-  keys: [Key<Record>],
-  columns: [Column],
-  minimums: Minimums,
-) -> Bool {
-  opaque
-
-  group.reasons.size == keys.size
-    and columns.size == keys.size
-    and every at, reason in group.reasons {
-      reason.key == keys[at].name
-        and is_true_obstacle(reason.obstacle, columns[at], group.members, minimums)
-    }
-}
-
-spec fn only_gives_up_beyond(category_count: Int, group: Group, columns: [Column]) -> Bool {
-  opaque
-
-  every at, reason in group.reasons {
-    if reason.obstacle is :gave_up {
-      columns.get(at) is some(column)
-        and column.to_cut(group.members) is :categories(categories)
-        and variety_of(categories, group.members) > category_count
-    }
-  }
-}
-
-// Equal records fit the same descriptions, and each record fits only its own group's.
-proof fn fitting_keeps_equals_together<Record>(
-  records: [Record],
-  keys: [Key<Record>],
-  groups: [Group],
-) {
-  require each_is_in_one_group(records.size, groups)
-  require each_fits_its_group(records, keys, groups), none_fits_two(keys, groups)
-  claim equals_stay_together(records, keys, groups)
-
-  prove every a in 0..records.size {
-    every group in groups {
-      group.members.has(a) == is_fit(records[a], keys, group.description)
-    }
-  }
-}
-
-proof fn members_fit<Record>(
-  cell: Cell,
-  group: Group,
-  records: [Record],
-  keys: [Key<Record>],
-  columns: [Column],
-) {
-  require cell.is_described(columns), columns.size == keys.size
-  require group.members == cell.members, every member in group.members { member < records.size }
-  require group.description.terms.size == keys.size
-  require every at, term in group.description.terms { term.extent == cell.extents[at] }
-  require every at, key in keys {
-    every member, record in records { columns[at].stands_for(member, key.value(record)) }
-  }
-
-  claim every member in group.members { is_fit(records[member], keys, group.description) }
-}
-
-proof fn obstacles_become_reasons<Record>(
-  leaf: Leaf,
-  group: Group,
-  keys: [Key<Record>],
-  columns: [Column],
-  minimums: Minimums,
-  search_limit: Size,
-) {
-  require partition.are_true_obstacles(
-    leaf.obstacles, columns, group.members, minimums, search_limit,
-  )
-  require group.reasons.size == keys.size, columns.size == keys.size
-  require every at, reason in group.reasons {
-    reason.key == keys[at].name and reason.obstacle == leaf.obstacles[at]
-  }
-
-  claim has_true_reasons(group, keys, columns, minimums)
-  claim if search_limit >= default_search_limit { only_gives_up_beyond(14, group, columns) }
-}
-
-proof fn groups_keep_the_members(leaves: [Leaf], groups: [Group], everyone: [Size]) {
-  require every at, position in everyone { position == at }
-  require groups.size == leaves.size,
-    every at, group in groups { group.members == leaves[at].cell.members }
-  require every member: Size {
-    leaves.sum(leaf => leaf.cell.members.count_of(member)) == everyone.count_of(member)
-  }
-
-  claim each_is_in_one_group(everyone.size, groups)
-
-  // Each position starts out listed once.
-  prove every position: Size { everyone.count_of(position) == Int(position < everyone.size) }
-}
-
-proof fn names_in_order_pair_by_position<Record>(keys: [Key<Record>], terms: [Term]) {
-  require are_named_in_order(keys, terms)
-  claim every term_at in 0..terms.size {
-    every key_at in 0..keys.size {
-      are_paired(keys, key_at, terms, term_at) == (key_at == term_at)
-    }
-  }
-}
-
-// A key with a name of its own goes with the first term of that name, wherever it's listed.
-proof fn distinct_names_pair_by_name<Record>(keys: [Key<Record>], terms: [Term]) {
-  require keys.all_distinct(key => key.name)
-  claim every term_at, term in terms {
-    every key_at, key in keys {
-      are_paired(keys, key_at, terms, term_at)
-        == (key.name == term.key and terms[..term_at].count(other => other.key == term.key) == 0)
-    }
-  }
 }
