@@ -1,8 +1,12 @@
 // Splits records along several keys into narrow groups that all meet a minimum size, and describes
 // each by ranges and categories. This is the Mondrian algorithm for k-anonymity.
+//
+// This file has the public types and calls, with their claims. Their helpers are in src/calls/,
+// where definitions.stet says what the claims' words mean.
 
 pub module
 
+part src/calls/keys, src/calls/pairing, src/calls/splitting, src/calls/finding
 part src/calls/definitions, src/calls/laws, src/proofs/calls
 
 import ./src/bands { Bands }
@@ -29,14 +33,6 @@ pub type Obstacle = obstacles.Obstacle
 
 // One way of telling records apart. Make one with `ordered`, `categorical`, `banded` or `nested`.
 pub type Key<Record> { pub readonly name: Text, internal reader: Reader<Record> }
-
-internal type Reader<Record> =
-  | number(fn(Record) -> Int)
-  | category(fn(Record) -> Text)
-  | band(fn(Record) -> Int, List<Int>)
-  | path(LevelReaders<Record>)
-
-type LevelReaders<Record> = List<fn(Record) -> Text> where it.size >= 1
 
 // A key whose values have an order, such as an age. Groups are described by ranges of it.
 pub fn ordered<Record>(take name: Text, take number_of: fn(Record) -> Int) -> Key<Record> {
@@ -152,53 +148,6 @@ pub fn split<Record>(
   groups
 }
 
-// Two groups whose lines a record could both fit, because different categories have one text.
-pub data Clash { first: Description, second: Description }
-
-pub Clash is Shown {
-  fn text(self) -> Text {
-    "with these labels, a record could fit the lines of both `{@first}` and `{@second}`"
-  }
-}
-
-// Returns a line for each of the groups of one split, which is its printed description with labels
-// in place of its categories. If a category is labelled twice, the later label counts.
-//
-// Categories may share a text, but it fails if a record could then fit two of the lines.
-pub fn labelled_lines(groups: [Group], labels: [Label]) -> List<Text> fails Clash {
-  spec lines = groups.map(group => Glossary(labels).labelled(group.description))
-
-  claim fails == are_refused(groups, lines)
-  claim if succeeds {
-    result.size == groups.size and every at, line in lines { result[at] == "{line}" }
-  }
-
-  claim if labels.is_empty() {
-    succeeds and every at, group in groups { result[at] == "{group.description}" }
-  }
-
-  // Labels never put a record on two lines, unless it already fitted both descriptions.
-  claim if succeeds { add_no_overlap(groups, lines) }
-
-  glossary = Glossary(labels)
-  labelled = groups.map(group => glossary.labelled(group.description))
-
-  // As a `require`, this would get every caller a warning about a slow guard.
-  if labelled.any(line => line.terms.size != labelled[0].terms.size) {
-    panic("the groups aren't those of one split")
-  }
-
-  // If no line has changed, any overlap was in the groups as they were given, and isn't the labels'
-  // fault. Once one has, every overlap is refused, even that of a group that's given twice.
-  is_changed = any at, group in groups { labelled[at] != group.description }
-  if is_changed and first_overlap(labelled) is some((first, second)) {
-    fail Clash { first: groups[first].description, second: groups[second].description }
-  }
-
-  proof overlaps.shared_values_overlap(labelled)
-  labelled.map(description => "{description}")
-}
-
 // Whether a record fits a description. It needn't be one of the records that were split.
 //
 // Each term is checked with the key of the same name, and keys that share a name go with its terms
@@ -256,224 +205,52 @@ pub fn find_fits<Record>(
     }
   }
 
-  // Descriptions that were made by hand may list their terms in different orders.
-  runs = positions(descriptions.size).group_by(at => pairing_of(keys, descriptions[at].terms))
-
-  prove every pairing, run in runs {
-    every at in run {
-      at < descriptions.size and is_pairing(pairing, keys, descriptions[at].terms)
-    }
-  }
-
-  var found = List<Fit>()
-  for pairing, run in runs {
-    invariant every fit: Fit {
-      found.has(fit)
-        == (is_true_fit(fit, records, keys, descriptions)
-          and any done, searched in runs { not _rest.has(done) and searched.has(fit.description) })
-    }
-
-    found.append(fits_in_run(records, keys, descriptions, run, pairing))
-  }
-
-  prove every at in 0..descriptions.size {
-    any _, run in runs { run.has(at) }
-  }
-
-  prove every fit: Fit {
-    found.has(fit) == is_true_fit(fit, records, keys, descriptions)
-  }
-
-  placing.by_record(found, records.size)
+  placing.by_record(all_fits(records, keys, descriptions), records.size)
 }
 
-// Finds the fits for a run of descriptions whose terms go with the keys in the same way.
-fn fits_in_run<Record>(
-  records: [Record],
-  keys: [Key<Record>],
-  descriptions: [Description],
-  run: [Size],
-  pairing: [Size],
-) -> List<Fit> {
-  claim if every at in run {
-    at < descriptions.size and is_pairing(pairing, keys, descriptions[at].terms)
-  } {
-    every fit: Fit {
-      result.has(fit)
-        == (run.has(fit.description) and is_true_fit(fit, records, keys, descriptions))
-    }
-  }
+// Two groups whose lines a record could both fit, because different categories have one text.
+pub data Clash { first: Description, second: Description }
 
-  values = values_of(records, keys, pairing)
-  everyone = positions(records.size)
-  prove every at in 0..records.size { everyone[at] == at and everyone.has(at) }
-  placing.fits_among(descriptions, run, values, everyone)
-}
-
-// Reads each record's values, in the order of the terms.
-fn values_of<Record>(records: [Record], keys: [Key<Record>], pairing: [Size]) -> List<List<Value>> {
-  claim result.size == records.size and every values in result { values.size == pairing.size }
-  claim every place, values in result {
-    every at, key_at in pairing {
-      key_at < keys.size and values[at] == keys[key_at].value(records[place])
-    }
-  }
-
-  claim every values in result {
-    every at, key_at in pairing {
-      every extent: Extent {
-        if is_key_for(keys[key_at], extent) { is_value_for(values[at], extent) }
-      }
-    }
-  }
-
-  records.map(record => pairing.map(key_at => keys[key_at].value_of(record)))
-}
-
-// Returns the position of each term's key. It panics unless they pair off.
-fn pairing_of<Record>(keys: [Key<Record>], terms: [Term]) -> List<Size> {
-  require keys.size == terms.size
-  claim pair_off(keys, terms) and is_pairing(result, keys, terms)
-
-  List.filled_by(terms.size, at => position_of_key(keys, terms, at))
-}
-
-// Finds the key that goes with one term. It panics if there's none, or it's of the wrong kind.
-fn position_of_key<Record>(keys: [Key<Record>], terms: [Term], term_at: Size) -> Size {
-  require term_at < terms.size
-  claim every key_at: Int {
-    are_paired(keys, key_at, terms, term_at) == (key_at == result)
-  }
-
-  claim result < keys.size and has_key_of_its_kind(keys, terms, term_at)
-
-  term = terms[term_at]
-  var to_skip = terms[..term_at].count(other => other.key == term.key)
-  for key_at, key in keys {
-    if key.name != term.key { continue }
-    if to_skip == 0 {
-      if not key.suits(term.extent) { panic("the key {key.name} is the wrong kind for its term") }
-      return key_at
-    }
-
-    to_skip -= 1
-  }
-
-  panic("the term {term.key} has no key of its own")
-}
-
-fn Key.suits(self, extent: Extent) -> Bool {
-  match @reader {
-    :number(_) | :band(_, _) => extent is :range(_, _) | :bands(_, _)
-    :category(_) => extent is :one_of(_)
-    :path(levels) => extent is :branch(branch) and branch.level_count == levels.size
+pub Clash is Shown {
+  fn text(self) -> Text {
+    "with these labels, a record could fit the lines of both `{@first}` and `{@second}`"
   }
 }
 
-// Each arm calls `covers` itself, which is faster than making a value of any kind first.
-fn Key.fits(self, record: Record, extent: Extent) -> Bool {
-  claim result == covers(extent, @value(record))
+// Returns a line for each of the groups of one split, which is its printed description with labels
+// in place of its categories. If a category is labelled twice, the later label counts.
+//
+// Categories may share a text, but it fails if a record could then fit two of the lines.
+pub fn labelled_lines(groups: [Group], labels: [Label]) -> List<Text> fails Clash {
+  spec lines = groups.map(group => Glossary(labels).labelled(group.description))
 
-  match @reader {
-    :number(number_of) | :band(number_of, _) => covers(extent, :number(number_of(record)))
-    :category(category_of) => covers(extent, :category(category_of(record)))
-    :path(levels) => covers(extent, :path(path_of(record, levels)))
-  }
-}
-
-fn Key.value_of(self, record: Record) -> Value {
-  claim result == @value(record)
-  claim every extent: Extent {
-    if is_key_for(self, extent) { is_value_for(result, extent) }
+  claim fails == are_refused(groups, lines)
+  claim if succeeds {
+    result.size == groups.size and every at, line in lines { result[at] == "{line}" }
   }
 
-  match @reader {
-    :number(number_of) | :band(number_of, _) => :number(number_of(record))
-    :category(category_of) => :category(category_of(record))
-    :path(levels) => :path(path_of(record, levels))
-  }
-}
-
-internal fn Key.column(self, records: [Record]) -> Column {
-  claim every at, record in records { result.stands_for(at, @value(record)) }
-  claim @is_read_into(result)
-
-  match @reader {
-    :number(number_of) => :numbers(records.map(record => number_of(record)))
-    :category(category_of) => :categories(records.map(record => category_of(record)))
-    :band(number_of, starts) => :banded(Bands(starts, records.map(record => number_of(record))))
-    :path(levels) => :nested(Levels(categories_by_level(records, levels)))
-  }
-}
-
-fn path_of<Record>(record: Record, levels: [fn(Record) -> Text]) -> List<Text> {
-  claim result.size == levels.size
-  claim every at, category in result { category == category_at(at, record, levels) }
-
-  List.filled_by(levels.size, at => category_at(at, record, levels))
-}
-
-fn categories_by_level<Record>(
-  records: [Record],
-  levels: [fn(Record) -> Text],
-) -> List<List<Text>> {
-  claim result.size == levels.size and every level in result { level.size == records.size }
-  claim every at, level in result {
-    every place, record in records { level[place] == category_at(at, record, levels) }
+  claim if labels.is_empty() {
+    succeeds and every at, group in groups { result[at] == "{group.description}" }
   }
 
-  List.filled_by(levels.size, at => records.map(record => category_at(at, record, levels)))
-}
+  // Labels never put a record on two lines, unless it already fitted both descriptions.
+  claim if succeeds { add_no_overlap(groups, lines) }
 
-// Stet can't prove the claims above if their loops call a level's function directly. Without this
-// claim, `stet prove` also fails in an importer that has two functions that return categories.
-fn category_at<Record>(level: Int, record: Record, levels: [fn(Record) -> Text]) -> Text {
-  claim result == levels[level](record)
+  glossary = Glossary(labels)
+  labelled = groups.map(group => glossary.labelled(group.description))
 
-  levels[level](record)
-}
-
-fn positions(count: Size) -> List<Size> {
-  claim result.size == count and every at, position in result { position == at }
-
-  List.filled_by(count, position => Size(position))
-}
-
-// If variety isn't asked for, everyone gives the same answer, and one is enough.
-fn minimums_for<Record>(records: [Record], size: Minimum, variety: Variety<Record>?) -> Minimums {
-  claim result.size == size and result.answers.size == records.size
-  claim every members: List<Size> {
-    if result.has_answers_of(members) {
-      result.are_met_by(members) == is_acceptable(members, records, size, variety)
-    }
+  // As a `require`, this would get every caller a warning about a slow guard.
+  if labelled.any(line => line.terms.size != labelled[0].terms.size) {
+    panic("the groups aren't those of one split")
   }
 
-  match variety {
-    some(asked) => Minimums {
-      size,
-      variety: asked.at_least,
-      answers: records.map(record => asked.answer(record)),
-    }
-    none => Minimums { size, variety: 1, answers: List.filled(records.size, "") }
-  }
-}
-
-fn group_of<Record>(leaf: Leaf, keys: [Key<Record>]) -> Group {
-  proved require leaf.cell.extents.size == keys.size and leaf.obstacles.size == keys.size
-  claim never panics
-  claim result.members == leaf.cell.members
-  claim result.description.terms.size == keys.size and result.reasons.size == keys.size
-  claim every at, term in result.description.terms {
-    term.key == keys[at].name and term.extent == leaf.cell.extents[at]
+  // If no line has changed, any overlap was in the groups as they were given, and isn't the labels'
+  // fault. Once one has, every overlap is refused, even that of a group that's given twice.
+  is_changed = any at, group in groups { labelled[at] != group.description }
+  if is_changed and first_overlap(labelled) is some((first, second)) {
+    fail Clash { first: groups[first].description, second: groups[second].description }
   }
 
-  claim every at, reason in result.reasons {
-    reason.key == keys[at].name and reason.obstacle == leaf.obstacles[at]
-  }
-
-  terms =
-    List.filled_by(keys.size, at => Term { key: keys[at].name, extent: leaf.cell.extents[at] })
-  reasons =
-    List.filled_by(keys.size, at => Reason { key: keys[at].name, obstacle: leaf.obstacles[at] })
-  Group { members: leaf.cell.members, description: Description { terms }, reasons }
+  proof overlaps.shared_values_overlap(labelled)
+  labelled.map(description => "{description}")
 }
