@@ -17,7 +17,6 @@ block() {
 stet new "$scratch/survey" tool empty
 cd "$scratch/survey"
 stet add "$package" you/mondrian
-rm -f src/main.tests
 
 run_example() {
   block stet "$1" > src/main.stet
