@@ -235,11 +235,11 @@ Your program's first `stet prove` repeats much of the package's proof, which too
 ## What's proved
 Some of this package's promises are *proved*, which means that Stet has checked that they hold for every possible input. Others are only *tested*, which means that they held on the examples that were tried.
 
-For a survey, this is what's proved. No group has fewer records or fewer different answers than you asked for. If the whole survey has too few, you get a refusal and no groups. Every record is in exactly one group, and fits that group's description and no other. Records that are alike on every key stay together. If you're told that a group can't be split on a key, then it can't, unless the search says that it gave up.
+For a survey, this is what's proved. No group has fewer records or fewer different answers than you asked for. If the whole survey has too few, you get a refusal and no groups. Every record is in exactly one group, and fits that group's description and no other. Records that are equal on every key stay together. If you're told that a group can't be split on a key, then it can't, unless the search says that it gave up.
 
 Which of the acceptable breakdowns you get is mostly only tested, and so are the printed text of a row and how long a call takes. No proof says that a report is safe to publish, so [the warnings above](#before-you-publish) still apply.
 
-The rest of this part gives the detail, which goes for all four kinds of key.
+The rest of this part gives the detail, which goes for all four kinds of key, and then what the proofs take for granted.
 
 ### Splitting
 Given minimums of at least 1, `split` always ends, and never panics. It refuses a request exactly when the records as a whole fall short of the minimums. Otherwise it returns groups that all meet them.

@@ -1,4 +1,4 @@
-// Checks labelled lines on generated surveys and labels, against a plain version that searches the
+// Checks labelled lines on generated surveys and labels, against a plain model that searches the
 // labels one by one, and tries every record on every line.
 import mondrian { Branch, Clash, Description, Extent, Group, Key, Label, Term, fits }
 import random { Rng }
@@ -118,7 +118,7 @@ fn Report.check(self) -> Bool {
   false
 }
 
-test "the lines are the plain version's, and are refused just if somebody could fit two" (
+test "the lines are the plain model's, and are refused just if somebody could fit two" (
   seed: u64,
   headcount: Headcount,
   min_size: MinSize,
